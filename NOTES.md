@@ -1,0 +1,14 @@
+# Notes
+
+## Open questions
+- **Can two editions share a year?** A label gives only a year, so an edition is known by its year (1 to 9999), and a second one in the same year is refused.
+- **How does an edition say that a species was split?** The spec gives no format. Here a name may be a synonym of several names, or may stay accepted and have a `partly` row. A synonym that's accepted again, or moved to another species, also counts as a split of the species that had it. Where the editions can be read two ways, the trace gives more names and asks for a curator.
+- **Does a split that was later undone still need a curator?** The spec says that a split species is marked, so it is, even if only one name is left.
+
+## Rules that must always hold
+1. An edition comes back byte for byte as it was supplied.
+2. A species that was split gives every successor, and is marked for a curator.
+3. An answer that isn't marked for a curator is exactly one name, which the edition asked for accepts.
+4. The same name from two authors is never taken for one name.
+5. Each word, name and link is stored once, and a link that doesn't change takes no more entries.
+6. A damaged index is refused, and a pack that fails leaves the old index as it was.
