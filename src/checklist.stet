@@ -1,0 +1,153 @@
+// The text of one edition: a line such as `edition 1905`, and then a row for each link.
+//
+//   NAME <tab> AUTHOR                                            a group that has no parent
+//   NAME <tab> AUTHOR <tab> LINK <tab> NAME <tab> AUTHOR         any other link
+//
+// Blank lines and lines that begin with # may come anywhere.
+must not panic
+
+pub type Year = Int where 1 <= it <= 9999
+
+// `species` is all that follows the first word, so it's empty for a genus or a higher group.
+pub data Name { genus: [u8], species: [u8], author: [u8] }
+
+pub table Kind | word: Str {
+  top          | ""            // The name is accepted, and has no parent.
+  parent       | "in"          // The name is accepted, and belongs to the target.
+  synonym      | "synonym-of"  // The name isn't accepted, and the target is used in its place.
+  partly       | "partly"      // The name is accepted, but part of it has gone to the target.
+}
+
+// A `top` row's target is its own name.
+pub data Row { name: Name, kind: Kind, target: Name }
+
+// Where a line is in an edition's text, without its line ending.
+pub data Line { start: Size, end: Size } where start <= end
+
+pub table Problem | message: Str {
+  no_heading      | "expected a heading such as `edition 1905`, with a year from 1 to 9999"
+  not_text        | "the row isn't UTF-8, or has a control character"
+  wrong_columns   | "expected 2 or 5 columns, with tabs between them"
+  empty_column    | "a name or an author is empty"
+  stray_space     | "a name or an author has a space at one end, or two together"
+  unknown_link    | "the third column must be `in`, `synonym-of` or `partly`"
+}
+
+pub data Mistake { line_number: Int, problem: Problem }
+
+const byte_order_mark: [u8; 3] = [0xEF, 0xBB, 0xBF]
+const plain_ascii = ascii_set_where(c => c is ' '..='~' | '\t')
+
+// Lines are only counted once something is wrong.
+pub fn Mistake.at(text: [u8], offset: Size, problem: Problem) -> Mistake {
+  Mistake { line_number: text.first_items(offset).count(c => c == '\n') + 1, problem }
+}
+
+// Returns the first line from `from` on that isn't blank or a comment.
+pub fn next_line(text: [u8], from: Size) -> Line? {
+  claim if result is some(line) { from <= line.start < line.end <= text.size }
+
+  var start = from
+  while start < text.size {
+    invariant from <= start
+
+    stop = start + text[start..].find_or_end('\n')
+    end = if stop > start and text[stop - 1] == '\r' { stop - 1 } else { stop }
+    if end > start and text[start] != '#' and not text[start..end].all(c => c.is_space()) {
+      return Line { start, end }
+    }
+
+    start = stop + 1
+  }
+
+  none
+}
+
+// Returns the edition's year, and where its heading is.
+pub fn read_heading(text: [u8]) -> (Year, Line) {
+  from = if text.starts_with(byte_order_mark) { byte_order_mark.size } else { 0 }
+  line = next_line(text, from) else fail Mistake.at(text, 0, :no_heading)
+  year =
+    parse_heading(text[line.start..line.end]) else fail Mistake.at(text, line.start, :no_heading)
+  (year, line)
+}
+
+fn parse_heading(line: [u8]) -> Year? {
+  digits = try line.strip_prefix("edition ")
+  Year.of(try digits.parse_digits(10))
+}
+
+pub fn parse_row(line: [u8]) -> Row fails Problem {
+  if not is_printable(line) { fail :not_text }
+  (words, some(after_words)) = line.cut('\t') else fail :wrong_columns
+  (author, after_author) = after_words.cut('\t')
+  name = parse_name(words, author)
+  link = after_author else return Row { name, kind: :top, target: name }
+
+  (link_word, some(target)) = link.cut('\t') else fail :wrong_columns
+  (target_words, some(target_author)) = target.cut('\t') else fail :wrong_columns
+  if target_author.has('\t') { fail :wrong_columns }
+  kind = parse_kind(link_word) else fail :unknown_link
+  Row { name, kind, target: parse_name(target_words, target_author) }
+}
+
+fn is_printable(line: [u8]) -> Bool {
+  if line.skip(0, plain_ascii) == line.size { return true }
+  text = line.utf8() else return false
+  for c in text.chars {
+    if c != '\t' and c.is_unsafe_to_print() { return false }
+  }
+
+  true
+}
+
+fn parse_kind(word: [u8]) -> Kind? {
+  for kind in Kind.all {
+    if kind != :top and word == kind.word.bytes { return kind }
+  }
+
+  none
+}
+
+fn parse_name(words: [u8], author: [u8]) -> Name fails Problem {
+  check_column(words)
+  check_column(author)
+  (genus, species) = split_words(words)
+  Name { genus, species, author }
+}
+
+// A space that nobody can see would make a second name out of one.
+fn check_column(column: [u8]) fails Problem {
+  if column.is_empty() { fail :empty_column }
+  if column[0] == ' ' or column[column.size - 1] == ' ' or column.contains("  ") {
+    fail :stray_space
+  }
+}
+
+// Returns a name's genus word and its species word.
+pub fn split_words(words: [u8]) -> ([u8], [u8]) {
+  (genus, species) = words.cut(' ')
+  (genus, species else words[..0])
+}
+
+// Writes the name's words, the separator and the author.
+pub fn Name.write(self, edit out: List<u8>, separator: u8) {
+  out.extend(@genus)
+  if not @species.is_empty() {
+    out.push(' ')
+    out.extend(@species)
+  }
+
+  out.push(separator)
+  out.extend(@author)
+}
+
+// Writes the line that `parse_row` read.
+pub fn Row.write(self, edit out: List<u8>) {
+  @name.write(edit out, '\t')
+  if @kind == :top { return }
+  out.push('\t')
+  out.extend(@kind.word)
+  out.push('\t')
+  @target.write(edit out, '\t')
+}
