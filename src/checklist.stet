@@ -24,13 +24,21 @@ pub data Row { name: Name, kind: Kind, target: Name }
 // Where a line is in an edition's text, without its line ending.
 pub data Line { start: Size, end: Size } where start <= end
 
-pub table Problem | message: Str {
-  no_heading      | "expected a heading such as `edition 1905`, with a year from 1 to 9999"
-  not_text        | "the row isn't UTF-8, or has a control character"
-  wrong_columns   | "expected 2 or 5 columns, with tabs between them"
-  empty_column    | "a name or an author is empty"
-  stray_space     | "a name or an author has a space at one end, or two together"
-  unknown_link    | "the third column must be `in`, `synonym-of` or `partly`"
+pub table Problem   | message: Str {
+  no_heading        | "expected a heading such as `edition 1905`, with a year from 1 to 9999"
+  not_text          | "the row isn't UTF-8, or has a control character"
+  wrong_columns     | "expected 2 or 5 columns, with tabs between them"
+  empty_column      | "a name or an author is empty"
+  stray_space       | "a name or an author has a space at one end, or two together"
+  unknown_link      | "the third column must be `in`, `synonym-of` or `partly`"
+  out_of_order      | "the year must be later than that of the edition before"
+  repeated_row      | "the edition has this row already"
+  two_parents       | "the name has a place in the classification already"
+  accepted_synonym  | "a synonym can't be accepted too; if part of a species has gone, use `partly`"
+  partly_unaccepted | "`partly` is for an accepted name; for any other, use `synonym-of`"
+  own_target        | "the name is linked to itself"
+  unaccepted_target | "the name that's linked to isn't accepted in this edition"
+  circular          | "the name's parents go round in a circle"
 }
 
 pub data Mistake { line_number: Int, problem: Problem }

@@ -1,0 +1,63 @@
+// What has to be true of one edition's rows as a whole. A trace relies on all of it: every link
+// leads to an accepted name, and every accepted name has one line of parents, which ends.
+import ./catalog { Catalog, LinkId, NameId }
+import ./checklist { Problem }
+
+// `row` counts from 0.
+pub data Inconsistency { row: Int, problem: Problem }
+
+// An accepted name is `rooted` once its parents are known to end, and `climbing` while they're
+// being followed.
+type Standing = unlisted | placed | climbing | rooted
+
+pub fn check(catalog: Catalog, rows: [LinkId]) fails Inconsistency {
+  var standings = List.filled(catalog.names.size, Standing.unlisted)
+  var parents = List.filled(catalog.names.size, NameId(0))
+  for row, id in rows {
+    link = catalog.link(id)
+    if link.kind is not :top | :parent { continue }
+    if standings[Int(link.name)] != :unlisted { fail Inconsistency { row, problem: :two_parents } }
+    standings[Int(link.name)] = if link.kind == :top { :rooted } else { :placed }
+    parents[Int(link.name)] = link.target
+  }
+
+  for row, id in rows {
+    if link_problem(catalog.link(id), standings) is some(problem) {
+      fail Inconsistency { row, problem }
+    }
+  }
+
+  for row, id in rows {
+    if not reaches_top(catalog.link(id).name, parents, edit standings) {
+      fail Inconsistency { row, problem: :circular }
+    }
+  }
+}
+
+fn link_problem(link: catalog.Link, standings: [Standing]) -> Problem? {
+  is_accepted = standings[Int(link.name)] != :unlisted
+  if link.kind != :top and link.name == link.target { return :own_target }
+  if link.kind == :synonym and is_accepted { return :accepted_synonym }
+  if link.kind == :partly and not is_accepted { return :partly_unaccepted }
+  if standings[Int(link.target)] == :unlisted { return :unaccepted_target }
+  none
+}
+
+// Marks the names on the way as rooted, so that no name is climbed through twice.
+fn reaches_top(start: NameId, parents: [NameId], edit standings: [Standing]) -> Bool {
+  var name = Int(start)
+  while standings[name] == :placed {
+    standings[name] = :climbing
+    name = Int(parents[name])
+  }
+
+  if standings[name] == :climbing { return false }
+
+  name = Int(start)
+  while standings[name] == :climbing {
+    standings[name] = :rooted
+    name = Int(parents[name])
+  }
+
+  true
+}

@@ -1,0 +1,41 @@
+import ./checklist { Problem }
+import ./samples { edition, packed }
+
+// Returns the line and the problem that an edition is refused for.
+fn refusal(rows: Str) -> (Int, Problem)? {
+  _ = packed([edition(1900, rows)]) catch e { return (e.line_number, e.problem) }
+  none
+}
+
+test "rows may come in any order, and an edition may be empty" {
+  expect refusal("c synonym-of b; a partly b; c synonym-of a; a in G; b in G; G") is none
+  expect refusal("") is none
+}
+
+test "an edition that contradicts itself is refused, at the row that's wrong" {
+  expect refusal("G; a in G; a in G") == (4, :repeated_row)
+  expect refusal("G; H; a in G; a in H") == (5, :two_parents)
+  expect refusal("G; H; H in G") == (4, :two_parents)
+  expect refusal("a; b synonym-of a; b") == (3, :accepted_synonym)
+  expect refusal("a; b partly a") == (3, :partly_unaccepted)
+  expect refusal("a; a partly a") == (3, :own_target)
+  expect refusal("a in G") == (2, :unaccepted_target)
+  expect refusal("a; b synonym-of a; c synonym-of b") == (4, :unaccepted_target)
+  expect refusal("G; a in G/Marsh") == (3, :unaccepted_target)
+  expect refusal("G; a in b; b in c; c in b") == (3, :circular)
+  expect refusal("G; a under G") == (3, :unknown_link)
+}
+
+test "a name that only an earlier edition accepts can't be linked to" {
+  expect packed([edition(1900, "G; a in G"), edition(1910, "a in G")]) fails Mistake {
+    line_number: 2,
+    problem: :unaccepted_target,
+  }
+}
+
+test "editions have to come oldest first" {
+  expect packed([edition(1900, "G"), edition(each(1899, 1900), "G")]) fails Mistake {
+    line_number: 1,
+    problem: :out_of_order,
+  }
+}
