@@ -1,15 +1,11 @@
 // Every word, name and link of the editions that have been read, each kept once. They're numbered
 // in the order that they first appear, so an edition's rows mostly have consecutive numbers.
-import ./checklist { Kind, Name, Row }
+import ./checklist { Name, Row }
+import ./links { Link, LinkId, NameId }
 import ./span { Edition, Span }
-
-pub type NameId = distinct u32
-pub type LinkId = distinct u32
 
 // The author is part of the key, which is what keeps two authors' names apart.
 pub data NameKey { genus: u32, species: u32, author: u32 }
-
-pub data Link { name: NameId, kind: Kind, target: NameId }
 
 // A range of editions in which a link held, before it lapsed and came back.
 pub data EarlierSpan { link: LinkId, span: Span }

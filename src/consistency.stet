@@ -1,7 +1,8 @@
 // What has to be true of one edition's rows as a whole. A trace relies on all of it: every link
 // leads to an accepted name, and every accepted name has one line of parents, which ends.
-import ./catalog { Catalog, LinkId, NameId }
+import ./catalog { Catalog }
 import ./checklist { Problem }
+import ./links { Link, LinkId, NameId }
 
 // `row` counts from 0.
 pub data Inconsistency { row: Int, problem: Problem }
@@ -34,7 +35,7 @@ pub fn check(catalog: Catalog, rows: [LinkId]) fails Inconsistency {
   }
 }
 
-fn link_problem(link: catalog.Link, standings: [Standing]) -> Problem? {
+fn link_problem(link: Link, standings: [Standing]) -> Problem? {
   is_accepted = standings[Int(link.name)] != :unlisted
   if link.kind != :top and link.name == link.target { return :own_target }
   if link.kind == :synonym and is_accepted { return :accepted_synonym }

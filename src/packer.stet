@@ -1,12 +1,13 @@
 // Reads successive editions into one catalog.
 import crc
-import ./catalog { Catalog, LinkId }
+import ./catalog { Catalog }
 import ./checklist { Line, Mistake, Year }
 import ./consistency
+import ./links { LinkId }
 import ./span { Edition }
 
-// The size and checksum are those of the edition's text, which a listing has to match.
-pub data Summary { year: Year, row_count: u32, size: Size, checksum: u32 }
+// The checksum is that of the edition's text, which a listing has to match.
+pub data Summary { year: Year, row_count: u32, checksum: u32 }
 
 pub type Packer {
   pub readonly catalog: Catalog = Catalog.new(),
@@ -32,7 +33,7 @@ pub fn Packer.with_edition(take self, text: [u8]) -> Packer fails Mistake {
   }
 
   row_count = u32(rows.links.size)
-  @editions.push(Summary { year, row_count, size: text.size, checksum: crc.crc32c(0, text) })
+  @editions.push(Summary { year, row_count, checksum: crc.crc32c(0, text) })
   self
 }
 

@@ -1,4 +1,5 @@
 // Editions for tests.
+import ./encoder
 import ./packer { Packer }
 
 // Makes an edition from rows in a short form, such as "G; a in G; b synonym-of a". Every author is
@@ -27,3 +28,5 @@ pub fn packed(editions: [Text]) -> Packer {
   for text in editions { packer = packer.with_edition(text) }
   packer
 }
+
+pub fn index_file(editions: [Text]) -> List<u8> { encoder.encode(packed(editions)) }

@@ -1,0 +1,185 @@
+// The packed index, which is read where it lies: opening one only finds its columns.
+//
+// The file is `magic`, the fields of `Index` from `editions` on, in order, and a CRC-32C of all
+// that. column.stet has the form of a column, and encoder.stet writes the file.
+must not panic
+
+import crc
+import ./checklist { Kind, Name, Row, Year }
+import ./column { Column, Damaged }
+import ./links { Link, LinkId, NameId }
+import ./span { Edition, EditionBits, Span }
+
+pub const magic = "OLDNAME\u{1}"
+
+const checksum_size = 4
+
+pub data NotAnIndex {}
+
+// Numbered texts: a column of where each one ends, and then all their bytes.
+pub type Texts { ends: Column, bytes: [u8] }
+
+pub data EditionTable { year: Column, row_count: Column, checksum: Column }
+
+// `by_words` lists the names in the order of their genus and species words.
+pub data NameTable { genus: Column, species: Column, author: Column, by_words: Column }
+
+// `span` is a link's latest range of editions. `by_name` lists the links in the order of their
+// names' numbers, and `by_target` lists the synonym and partly links in that of their targets'.
+pub data LinkTable {
+  name: Column,
+  kind: Column,
+  target: Column,
+  span: Column,
+  by_name: Column,
+  by_target: Column,
+}
+
+// The other ranges of links that lapsed and came back, in the order of the links.
+pub data EarlierTable { link: Column, span: Column }
+
+pub type Index {
+  edition_bits: EditionBits,
+  pub readonly editions: EditionTable,
+  pub readonly genera: Texts,
+  pub readonly species: Texts,
+  pub readonly authors: Texts,
+  pub readonly names: NameTable,
+  pub readonly links: LinkTable,
+  pub readonly earlier: EarlierTable,
+}
+
+pub fn open(file: [u8]) -> Index fails NotAnIndex | Damaged {
+  if not file.starts_with(magic) { fail NotAnIndex {} }
+  bytes = file[..file.size - checksum_size]
+  if crc.crc32c(0, bytes) != file.load_le32(bytes.size) { fail Damaged {} }
+
+  var at: Size = magic.size
+  editions = EditionTable {
+    year: column.read(bytes, edit at),
+    row_count: column.read(bytes, edit at),
+    checksum: column.read(bytes, edit at),
+  }
+
+  newest = Edition.of(Int(editions.year.size) - 1) else fail Damaged {}
+  genera = read_texts(bytes, edit at)
+  species = read_texts(bytes, edit at)
+  authors = read_texts(bytes, edit at)
+  names = NameTable {
+    genus: column.read(bytes, edit at),
+    species: column.read(bytes, edit at),
+    author: column.read(bytes, edit at),
+    by_words: column.read(bytes, edit at),
+  }
+
+  links = LinkTable {
+    name: column.read(bytes, edit at),
+    kind: column.read(bytes, edit at),
+    target: column.read(bytes, edit at),
+    span: column.read(bytes, edit at),
+    by_name: column.read(bytes, edit at),
+    by_target: column.read(bytes, edit at),
+  }
+
+  earlier = EarlierTable { link: column.read(bytes, edit at), span: column.read(bytes, edit at) }
+  if at != bytes.size { fail Damaged {} }
+  edition_bits = span.bits_for(newest)
+  Index { edition_bits, editions, genera, species, authors, names, links, earlier }
+}
+
+fn read_texts(bytes: [u8], edit at: Size) -> Texts fails Damaged {
+  ends = column.read(bytes, edit at)
+  end = at + if ends.size == 0 { 0 } else { Int(ends.get(ends.size - 1)) }
+  texts = bytes.slice(at, end) else fail Damaged {}
+  at = end
+  Texts { ends, bytes: texts }
+}
+
+pub fn Texts.count(self) -> u32 { @ends.size }
+
+pub fn Texts.get(self, number: u32) -> [u8] fails Damaged {
+  start = if number == 0 { 0 } else { @ends.get(number - 1) }
+  @bytes.slice(start, @ends.get(number)) else fail Damaged {}
+}
+
+// Returns each edition's year, oldest first.
+pub fn Index.years(self) -> List<Year> fails Damaged {
+  List.filled_by(@editions.year.size, i => Year.of(@editions.year.get(i)) else fail Damaged {})
+}
+
+pub fn Index.name(self, id: NameId) -> Name fails Damaged {
+  Name {
+    genus: @genera.get(@names.genus.get(Int(id))),
+    species: @species.get(@names.species.get(Int(id))),
+    author: @authors.get(@names.author.get(Int(id))),
+  }
+}
+
+pub fn Index.link(self, id: LinkId) -> Link fails Damaged {
+  Link {
+    name: NameId(@links.name.get(Int(id))),
+    kind: Kind.all.get(@links.kind.get(Int(id))) else fail Damaged {},
+    target: NameId(@links.target.get(Int(id))),
+  }
+}
+
+pub fn Index.row(self, id: LinkId) -> Row fails Damaged {
+  link = @link(id)
+  Row { name: @name(link.name), kind: link.kind, target: @name(link.target) }
+}
+
+pub fn Index.span_at(self, spans: Column, position: Int) -> Span fails Damaged {
+  Span.unpack(spans.get(position), @edition_bits) else fail Damaged {}
+}
+
+pub fn Index.holds(self, id: LinkId, edition: Edition) -> Bool fails Damaged {
+  latest = @span_at(@links.span, Int(id))
+  if edition >= latest.first { return latest.has(edition) }
+  for at in @earlier.link.partition_point(link => link < u32(id))..@earlier.link.size {
+    if @earlier.link.get(at) != u32(id) { break }
+    if @span_at(@earlier.span, at).has(edition) { return true }
+  }
+
+  false
+}
+
+// Returns the names that have these words: one for each author who has used them.
+pub fn Index.names_called(self, genus: [u8], species: [u8]) -> List<NameId> fails Damaged {
+  first = @names.by_words.partition_point(id => {
+    name = @name(NameId(id))
+    (name.genus, name.species) < (genus, species)
+  })
+
+  var found = List<NameId>()
+  for at in first..@names.by_words.size {
+    id = NameId(@names.by_words.get(at))
+    name = @name(id)
+    if name.genus != genus or name.species != species { break }
+    found.push(id)
+  }
+
+  found
+}
+
+// Returns the name's own links in the edition. There are none if the edition doesn't list it.
+pub fn Index.links_from(self, name: NameId, edition: Edition) -> List<Link> fails Damaged {
+  @links_with(@links.by_name, @links.name, name, edition)
+}
+
+// Returns the edition's synonym and partly links that lead to the name.
+pub fn Index.links_to(self, name: NameId, edition: Edition) -> List<Link> fails Damaged {
+  @links_with(@links.by_target, @links.target, name, edition)
+}
+
+// `order` lists links by their values in `key`.
+fn Index.links_with(self, order: Column, key: Column, name: NameId, edition: Edition) -> List<Link>
+    fails Damaged {
+  var found = List<Link>()
+  for at in order.partition_point(id => key.get(id) < u32(name))..order.size {
+    id = LinkId(order.get(at))
+    if key.get(Int(id)) != u32(name) { break }
+    if @holds(id, edition) { found.push(@link(id)) }
+  }
+
+  found
+}
