@@ -3,6 +3,7 @@ import crc
 import ./catalog { Catalog, Words }
 import ./column
 import ./index
+import ./layout { Jump }
 import ./links { Link }
 import ./packer { Packer }
 import ./span { Edition, EditionBits }
@@ -16,16 +17,27 @@ pub fn encode(packer: Packer) -> List<u8> fails TooMuchText {
   catalog = packer.catalog
   bits = span.bits_for(Edition(packer.editions.size - 1))
   var out = copy index.magic.bytes
-  column.write(edit out, packer.editions.map(edition => u32(edition.year)))
-  column.write(edit out, packer.editions.map(edition => edition.row_count))
-  column.write(edit out, packer.editions.map(edition => edition.checksum))
+  write_editions(edit out, packer)
   write_texts(edit out, catalog.genera)
   write_texts(edit out, catalog.species)
   write_texts(edit out, catalog.authors)
   write_names(edit out, catalog)
   write_links(edit out, catalog, bits)
+  write_texts(edit out, packer.layout.gaps)
+  write_jumps(edit out, packer.layout.jumps, bits)
   out.put_le32(crc.crc32c(0, out))
   out
+}
+
+fn write_editions(edit out: List<u8>, packer: Packer) {
+  column.write(edit out, packer.editions.map(edition => u32(edition.year)))
+  column.write(edit out, packer.editions.map(edition => edition.row_count))
+  column.write(edit out, packer.editions.map(edition => edition.checksum))
+  frames = packer.layout.frames
+  column.write(edit out, frames.map(frame => frame.head))
+  column.write(edit out, frames.map(frame => frame.tail))
+  column.write(edit out, frames.map(frame => frame.line_ending))
+  column.write(edit out, frames.map(frame => u32(frame.first_link)))
 }
 
 fn write_texts(edit out: List<u8>, texts: Words) fails TooMuchText {
@@ -67,6 +79,13 @@ fn write_links(edit out: List<u8>, catalog: Catalog, bits: EditionBits) {
   earlier = catalog.earlier_spans.sorted_by(each => u32(each.link))
   column.write(edit out, earlier.map(each => u32(each.link)))
   column.write(edit out, earlier.map(each => each.span.pack(bits)))
+}
+
+fn write_jumps(edit out: List<u8>, jumps: [Jump], bits: EditionBits) {
+  column.write(edit out, jumps.map(jump => u32(jump.after)))
+  column.write(edit out, jumps.map(jump => jump.gap))
+  column.write(edit out, jumps.map(jump => u32(jump.next)))
+  column.write(edit out, jumps.map(jump => jump.span.pack(bits)))
 }
 
 // Nothing looks for a group's members, so links to a parent aren't listed by their target.

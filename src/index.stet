@@ -19,7 +19,16 @@ pub data NotAnIndex {}
 // Numbered texts: a column of where each one ends, and then all their bytes.
 pub type Texts { ends: Column, bytes: [u8] }
 
-pub data EditionTable { year: Column, row_count: Column, checksum: Column }
+// The last four columns are those of layout.stet's Frame.
+pub data EditionTable {
+  year: Column,
+  row_count: Column,
+  checksum: Column,
+  head: Column,
+  tail: Column,
+  line_ending: Column,
+  first_link: Column,
+}
 
 // `by_words` lists the names in the order of their genus and species words.
 pub data NameTable { genus: Column, species: Column, author: Column, by_words: Column }
@@ -38,6 +47,9 @@ pub data LinkTable {
 // The other ranges of links that lapsed and came back, in the order of the links.
 pub data EarlierTable { link: Column, span: Column }
 
+// Where an edition's rows aren't simply consecutive links, as layout.stet describes.
+pub data JumpTable { after: Column, gap: Column, next: Column, span: Column }
+
 pub type Index {
   edition_bits: EditionBits,
   pub readonly editions: EditionTable,
@@ -47,6 +59,8 @@ pub type Index {
   pub readonly names: NameTable,
   pub readonly links: LinkTable,
   pub readonly earlier: EarlierTable,
+  pub readonly gaps: Texts,
+  pub readonly jumps: JumpTable,
 }
 
 pub fn open(file: [u8]) -> Index fails NotAnIndex | Damaged {
@@ -59,6 +73,10 @@ pub fn open(file: [u8]) -> Index fails NotAnIndex | Damaged {
     year: column.read(bytes, edit at),
     row_count: column.read(bytes, edit at),
     checksum: column.read(bytes, edit at),
+    head: column.read(bytes, edit at),
+    tail: column.read(bytes, edit at),
+    line_ending: column.read(bytes, edit at),
+    first_link: column.read(bytes, edit at),
   }
 
   newest = Edition.of(Int(editions.year.size) - 1) else fail Damaged {}
@@ -82,9 +100,17 @@ pub fn open(file: [u8]) -> Index fails NotAnIndex | Damaged {
   }
 
   earlier = EarlierTable { link: column.read(bytes, edit at), span: column.read(bytes, edit at) }
+  gaps = read_texts(bytes, edit at)
+  jumps = JumpTable {
+    after: column.read(bytes, edit at),
+    gap: column.read(bytes, edit at),
+    next: column.read(bytes, edit at),
+    span: column.read(bytes, edit at),
+  }
+
   if at != bytes.size { fail Damaged {} }
   edition_bits = span.bits_for(newest)
-  Index { edition_bits, editions, genera, species, authors, names, links, earlier }
+  Index { edition_bits, editions, genera, species, authors, names, links, earlier, gaps, jumps }
 }
 
 fn read_texts(bytes: [u8], edit at: Size) -> Texts fails Damaged {

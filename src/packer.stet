@@ -1,9 +1,9 @@
 // Reads successive editions into one catalog.
 import crc
 import ./catalog { Catalog }
-import ./checklist { Line, Mistake, Year }
+import ./checklist { Mistake, Year }
 import ./consistency
-import ./links { LinkId }
+import ./layout { Layout, Rows }
 import ./span { Edition }
 
 // The checksum is that of the edition's text, which a listing has to match.
@@ -11,11 +11,9 @@ pub data Summary { year: Year, row_count: u32, checksum: u32 }
 
 pub type Packer {
   pub readonly catalog: Catalog = Catalog.new(),
+  pub readonly layout: Layout = Layout.new(),
   pub readonly editions: List<Summary> = [],
 }
-
-// An edition's rows in the order that they came, with the line of each.
-data Rows { links: List<LinkId> = [], lines: List<Line> = [] }
 
 pub fn Packer.new() -> Packer { Packer {} }
 
@@ -32,6 +30,7 @@ pub fn Packer.with_edition(take self, text: [u8]) -> Packer fails Mistake {
     fail Mistake.at(text, rows.lines[e.row].start, e.problem)
   }
 
+  @layout.add_edition(text, heading, rows, edition)
   row_count = u32(rows.links.size)
   @editions.push(Summary { year, row_count, checksum: crc.crc32c(0, text) })
   self
