@@ -1,5 +1,7 @@
 // Editions for tests.
 import ./encoder
+import ./index { Index }
+import ./links { NameId }
 import ./packer { Packer }
 
 // Makes an edition from rows in a short form, such as "G; a in G; b synonym-of a". Every author is
@@ -30,3 +32,19 @@ pub fn packed(editions: [Text]) -> Packer {
 }
 
 pub fn index_file(editions: [Text]) -> List<u8> { encoder.encode(packed(editions)) }
+
+// Returns the number of a name that's in `edition`'s short form.
+pub fn id_of(index: Index, name: Str) -> NameId? {
+  index.names_called(name.cut('/').0, "").first_where(id => short_form(index, id) == name)
+}
+
+pub fn short_form(index: Index, id: NameId) -> Text {
+  name = index.name(id)
+  words = name.genus.utf8_lossy()
+  if name.author == "Holt".bytes { words } else { "{words}/{name.author.utf8_lossy()}" }
+}
+
+// Returns the names' short forms in order, with spaces between them.
+pub fn short_forms(index: Index, ids: [NameId]) -> Text {
+  ids.map(id => short_form(index, id)).sorted().join(" ")
+}
