@@ -1,0 +1,85 @@
+import ./samples { edition, id_of, index_file, short_form, short_forms }
+
+data Outcome { names: Text, steps: Text, doubts: List<Doubt> = [] }
+
+// The editions are those of 1900, 1910, 1920 and so on.
+fn traced(editions: [Str], label: Str, year: Year, wanted: Edition) -> Outcome {
+  file = index_file(List.filled_by(editions.size, i => edition(1900 + 10 * i, editions[i])))
+  index = index.open(file)
+  trace = follow(index, id_of(index, label) else panic("the label is listed"), year, wanted)
+  steps = trace.steps.map(step => {
+    "{step.edition} {short_form(index, step.name)} {step.change.name} ({short_forms(index, step.names)})"
+  })
+
+  Outcome {
+    names: short_forms(index, trace.names.keys()),
+    steps: steps.join(", "),
+    doubts: trace.doubts,
+  }
+}
+
+test "a name is followed through a renaming and a merger, though its synonyms aren't kept" {
+  editions: List<Str> = ["a; c", "b; c; a synonym-of b", "b; c", "c; b synonym-of c", "c"]
+  expect traced(editions, "a", 1909, 4)
+    == Outcome { names: "c", steps: "0 a accepted (a), 1 a renamed (b), 3 b merged (c)" }
+  expect traced(editions, "c", 2020, 0) == Outcome {
+    names: "a c",
+    steps: "4 c accepted (c), 2 c merged_from (b c), 0 b renamed_from (a)",
+    doubts: [:several(2)],
+  }
+}
+
+test "a split applies to the labels from before it" {
+  editions: List<Str> = ["a", "a; b; a partly b", "a; b; a partly b"]
+  expect traced(editions, "a", 1909, 2)
+    == Outcome { names: "a b", steps: "0 a accepted (a), 1 a split (a b)", doubts: [:several(1)] }
+  expect traced(editions, "a", 1910, 2) == Outcome { names: "a", steps: "1 a accepted (a)" }
+  expect traced(editions, "b", 1920, 0)
+    == Outcome { names: "a", steps: "2 b accepted (b), 0 b split_from (a)" }
+}
+
+test "a split that's undone is still marked" {
+  outcome = traced(["a", "a; b; a partly b", "a; b synonym-of a"], "a", 1900, 2)
+  expect outcome.names == "a" and outcome.doubts == [:several(1)]
+}
+
+test "a label with a name that was already divided gives each part" {
+  expect traced(["b; c; a synonym-of b; a synonym-of c"], "a", 1900, 0)
+    == Outcome { names: "b c", steps: "0 a synonym (b c)", doubts: [:several(0)] }
+}
+
+test "a successor that's only added to a divided name later is found" {
+  divided = "b; c; a synonym-of b; a synonym-of c"
+  expect traced(["a", divided, "{divided}; d; a synonym-of d"], "a", 1900, 2).names == "b c d"
+}
+
+test "a name that's left out is taken up when it comes back" {
+  expect traced(["a", "", "b; a synonym-of b"], "a", 1900, 2) == Outcome {
+    names: "b",
+    steps: "0 a accepted (a), 1 a dropped (), 2 a relisted (b)",
+    doubts: [:no_name(1)],
+  }
+
+  expect traced(["a; x synonym-of a", "a", "a; x"], "x", 1900, 2).names == "a x"
+  expect traced(["", "a"], "a", 1910, 0) == Outcome {
+    names: "",
+    steps: "1 a accepted (a), 0 a not_yet_listed ()",
+    doubts: [:no_name(0)],
+  }
+}
+
+test "a label that its year's checklist doesn't have starts from the nearest that does" {
+  editions: List<Str> = ["a", "b; a synonym-of b", "b", "b; c; a synonym-of b"]
+  expect traced(editions, "a", 1899, 0)
+    == Outcome { names: "a", steps: "0 a accepted (a)", doubts: [:label_unlisted] }
+  expect traced(editions, "a", 1925, 3)
+    == Outcome { names: "b", steps: "1 a synonym (b)", doubts: [:label_unlisted] }
+  expect traced(editions, "c", 1905, 3)
+    == Outcome { names: "c", steps: "3 c accepted (c)", doubts: [:label_unlisted] }
+}
+
+test "two authors' names go their own ways" {
+  editions: List<Str> = ["a; a/Marsh", "a; b; a/Marsh synonym-of b"]
+  expect traced(editions, "a", 1900, 1).names == "a"
+  expect traced(editions, "a/Marsh", 1900, 1).names == "b"
+}
