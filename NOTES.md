@@ -2,7 +2,7 @@
 
 ## Open questions
 - **Can two editions share a year?** A label gives only a year, so an edition is known by its year (1 to 9999), and a second one in the same year is refused.
-- **How does an edition say that a species was split?** The spec gives no format. Here a name may be a synonym of several names, or may stay accepted and have a `partly` row. A synonym that's accepted again, or moved to another species, also counts as a split of the species that had it. Where the editions can be read two ways, the trace gives more names and asks for a curator.
+- **How does an edition say that a species was split?** The spec gives no format. Here a name may be a synonym of several names, or may stay accepted and have a `partly` row. That row counts as a split in every edition that has it, since a repeat can't be told from a second move. A synonym that's accepted again, or moved to another species, also counts as a split of the species that had it. Where the editions can be read two ways, the trace gives more names and asks for a curator.
 - **Does a split that was later undone still need a curator?** The spec says that a split species is marked, so it is, even if only one name is left.
 
 ## Rules that must always hold

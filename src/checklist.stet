@@ -12,10 +12,10 @@ pub type Year = Int where 1 <= it <= 9999
 pub data Name { genus: [u8], species: [u8], author: [u8] }
 
 pub table Kind | word: Str {
-  top          | ""            // The name is accepted, and has no parent.
-  parent       | "in"          // The name is accepted, and belongs to the target.
+  top          | ""  // The name is accepted, and has no parent.
+  parent       | "in"  // The name is accepted, and belongs to the target.
   synonym      | "synonym-of"  // The name isn't accepted, and the target is used in its place.
-  partly       | "partly"      // The name is accepted, but part of it has gone to the target.
+  partly       | "partly"  // The name is accepted, but this edition moves part of it to the target.
 }
 
 // A `top` row's target is its own name.

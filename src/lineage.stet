@@ -3,8 +3,7 @@
 //
 // A species carries on wherever one of its names does: the accepted name, or a synonym that belongs
 // to it alone. So a synonym that's accepted again, or moved, takes part of the species with it. It
-// also carries on along each `partly` link that's new in the later edition. One that's repeated is
-// the record of an older split, and doesn't apply again.
+// also carries on along each of the later edition's `partly` links.
 must not panic
 
 import ./column { Damaged }
@@ -34,15 +33,14 @@ pub fn successors(index: Index, species: NameId, revision: Revision) -> Set<Name
     }
   }
 
-  with_new_parts(index, found, revision)
+  with_parts(index, found, revision.later)
 }
 
 // The inverse of `successors`.
 pub fn predecessors(index: Index, species: NameId, revision: Revision) -> Set<NameId>
     fails Damaged {
   wholes = closure(Set.of([species]), part => {
-    new_partly_links(index.links_to(part, revision.earlier), index.links_to(part, revision.later))
-      .map(link => link.name)
+    partly_links(index.links_to(part, revision.later)).map(link => link.name)
   })
 
   var found = Set<NameId>()
@@ -55,15 +53,10 @@ pub fn predecessors(index: Index, species: NameId, revision: Revision) -> Set<Na
   found
 }
 
-// Adds the species that the later edition has just split from these.
-pub fn with_new_parts(index: Index, take species: Set<NameId>, revision: Revision) -> Set<NameId>
+// Adds the species that the edition has moved parts of these to.
+pub fn with_parts(index: Index, take species: Set<NameId>, edition: Edition) -> Set<NameId>
     fails Damaged {
-  closure(species, whole => {
-    new_partly_links(
-      index.links_from(whole, revision.earlier),
-      index.links_from(whole, revision.later),
-    ).map(link => link.target)
-  })
+  closure(species, whole => partly_links(index.links_from(whole, edition)).map(link => link.target))
 }
 
 // Returns the groups that an accepted name belongs to, largest first.
@@ -88,10 +81,7 @@ fn names_of(index: Index, species: NameId, edition: Edition) -> List<NameId> fai
   names
 }
 
-fn new_partly_links(earlier: [Link], later: [Link]) -> List<Link> {
-  old_links = Set.of(earlier.filter(link => link.kind == :partly))
-  later.filter(link => link.kind == :partly and not old_links.has(link))
-}
+fn partly_links(links: [Link]) -> List<Link> { links.filter(link => link.kind == :partly) }
 
 // Adds every name that can be reached from these by `next`.
 fn closure(take names: Set<NameId>, next: fn(NameId) -> List<NameId> fails Damaged) -> Set<NameId>

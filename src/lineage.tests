@@ -27,8 +27,12 @@ test "each way of writing a split gives every successor" {
   expect successors_of_a("a", "b; c; a synonym-of b; b partly c") == "b c"
 }
 
-test "an old split isn't made again by an edition that repeats it" {
-  expect successors_of_a("a; b; a partly b", "a; b; a partly b") == "a"
+test "a partly row is a split in each edition that has it" {
+  expect successors_of_a("a; b; a partly b", "a; b; a partly b") == "a b"
+  expect successors_of_a("a; b; a partly b", "a; b") == "a"
+}
+
+test "a name that stays divided doesn't join the species that share it" {
   divided = "a; b; x synonym-of a; x synonym-of b"
   expect successors_of_a(divided, divided) == "a"
 }

@@ -124,7 +124,7 @@ fn Trace.cross(edit self, index: Index, revision: Revision, direction: Direction
   // An edition may leave a name out, and a later one take it up again.
   for name in @trail {
     var names = Set.of(lineage.accepted_for(index, name, edition))
-    if direction == :forward { names = lineage.with_new_parts(index, names, revision) }
+    if direction == :forward { names = lineage.with_parts(index, names, edition) }
     if reached.has_all(names) { continue }
     reached.add_all(names)
     @steps.push(Step { edition, name, change: :relisted, names: names.into_list() })

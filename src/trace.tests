@@ -30,7 +30,7 @@ test "a name is followed through a renaming and a merger, though its synonyms ar
 }
 
 test "a split applies to the labels from before it" {
-  editions: List<Str> = ["a", "a; b; a partly b", "a; b; a partly b"]
+  editions: List<Str> = ["a", "a; b; a partly b", "a; b"]
   expect traced(editions, "a", 1909, 2)
     == Outcome { names: "a b", steps: "0 a accepted (a), 1 a split (a b)", doubts: [:several(1)] }
   expect traced(editions, "a", 1910, 2) == Outcome { names: "a", steps: "1 a accepted (a)" }

@@ -1,0 +1,104 @@
+// Checks a trace against the truth. Five populations are sorted into species again and again, each
+// edition records what changed, and a specimen from each population is labeled and traced.
+import ./checklist { Year }
+import ./index
+import ./samples { edition, id_of, index_file, short_form }
+import ./span { Edition }
+import ./trace
+
+const population_count = 5
+
+// Population n is the one that the name `n` was first given to.
+type Population = Int where 0 <= it < population_count
+
+type Act =
+  | join(Population, Population)  // The first is moved to the species of the second.
+  | separate(Population)          // It becomes a species of its own.
+  | prefer(Population)            // Its name becomes the accepted one for its species.
+
+data Revision { acts: [Act?; 2], lists_old_synonyms: Bool }
+
+// Each population's accepted name.
+type Naming = List<Int>
+
+fn apply(edit naming: Naming, act: Act) {
+  match act {
+    :join(moved, other) => if moved != other {
+      apply(edit naming, :separate(moved))
+      naming[moved] = naming[other]
+    }
+    :separate(moved) => {
+      // The others need a new name if theirs goes with it.
+      if List
+            .filled_by(population_count, p => p)
+            .first_where(p => p != moved and naming[p] == moved)
+          is some(heir) {
+        rename(edit naming, moved, heir)
+      }
+
+      naming[moved] = moved
+    }
+    :prefer(chosen) => rename(edit naming, copy naming[chosen], chosen)
+  }
+}
+
+fn rename(edit naming: Naming, from: Int, to: Int) {
+  for edit name in naming {
+    if name == from { name = to }
+  }
+}
+
+fn rows(before: Naming, now: Naming, lists_old_synonyms: Bool) -> Text {
+  var found = Set<Text>()
+  for population, name in now {
+    found.add("{name}")
+    was = before[population]
+    if was != name {
+      found.add("{was} {if now.has(was) { "partly" } else { "synonym-of" }} {name}")
+    }
+
+    if lists_old_synonyms and population != name { found.add("{population} synonym-of {name}") }
+  }
+
+  found.keys().join(";")
+}
+
+fn check_specimens(revisions: [Revision]) {
+  var naming: Naming = [0, 0, 0, 3, 3], namings = List<Naming>(), editions = List<Text>()
+  for number, revision in revisions {
+    before = copy naming
+    for act in revision.acts {
+      if act is some(done) { apply(edit naming, done) }
+    }
+
+    editions.push(edition(1900 + number, rows(before, naming, revision.lists_old_synonyms)))
+    namings.push(naming)
+  }
+
+  file = index_file(editions)
+  packed = index.open(file)
+  for population in 0..population_count {
+    for from, labeled in namings {
+      label = id_of(packed, "{labeled[population]}") else panic("an accepted name is listed")
+      for to, truth in namings {
+        traced = trace.follow(packed, label, Year(1900 + from), Edition(to))
+        names = traced.names.map(name => short_form(packed, name))
+        expect names.has("{truth[population]}")
+        expect names.all(name => truth.any(accepted => name == "{accepted}"))
+        if traced.doubts.is_empty() { expect names == ["{truth[population]}"] }
+        if from == to { expect traced.doubts == [] }
+      }
+    }
+  }
+}
+
+test "a specimen's true name is always among the answers, and is the answer if there's no mark" (
+  revisions: [Revision; 6],
+) {
+  check_specimens(revisions)
+}
+
+test "two editions running each move a part of one species to the same other" {
+  moves: List<Act?> = [none, :join(1, 3), :join(2, 3)]
+  check_specimens(moves.map(act => Revision { acts: [act, none], lists_old_synonyms: false }))
+}
