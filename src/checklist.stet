@@ -138,14 +138,17 @@ pub fn split_words(words: [u8]) -> ([u8], [u8]) {
   (genus, species else words[..0])
 }
 
-// Writes the name's words, the separator and the author.
-pub fn Name.write(self, edit out: List<u8>, separator: u8) {
+pub fn Name.write_words(self, edit out: List<u8>) {
   out.extend(@genus)
   if not @species.is_empty() {
     out.push(' ')
     out.extend(@species)
   }
+}
 
+// Writes the name's words, the separator and the author.
+pub fn Name.write(self, edit out: List<u8>, separator: u8) {
+  @write_words(edit out)
   out.push(separator)
   out.extend(@author)
 }

@@ -8,7 +8,7 @@ import crc
 import ./checklist { Kind, Name, Row, Year }
 import ./column { Column, Damaged }
 import ./links { Link, LinkId, NameId }
-import ./span { Edition, EditionBits, Span }
+import ./span { Edition, Span }
 
 pub const magic = "OLDNAME\u{1}"
 
@@ -51,7 +51,7 @@ pub data EarlierTable { link: Column, span: Column }
 pub data JumpTable { after: Column, gap: Column, next: Column, span: Column }
 
 pub type Index {
-  edition_bits: EditionBits,
+  pub readonly newest: Edition,
   pub readonly editions: EditionTable,
   pub readonly genera: Texts,
   pub readonly species: Texts,
@@ -109,8 +109,7 @@ pub fn open(file: [u8]) -> Index fails NotAnIndex | Damaged {
   }
 
   if at != bytes.size { fail Damaged {} }
-  edition_bits = span.bits_for(newest)
-  Index { edition_bits, editions, genera, species, authors, names, links, earlier, gaps, jumps }
+  Index { newest, editions, genera, species, authors, names, links, earlier, gaps, jumps }
 }
 
 fn read_texts(bytes: [u8], edit at: Size) -> Texts fails Damaged {
@@ -155,7 +154,7 @@ pub fn Index.row(self, id: LinkId) -> Row fails Damaged {
 }
 
 pub fn Index.span_at(self, spans: Column, position: Int) -> Span fails Damaged {
-  Span.unpack(spans.get(position), @edition_bits) else fail Damaged {}
+  Span.unpack(spans.get(position), span.bits_for(@newest)) else fail Damaged {}
 }
 
 pub fn Index.holds(self, id: LinkId, edition: Edition) -> Bool fails Damaged {

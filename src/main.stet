@@ -6,25 +6,36 @@ import ./checklist { Year }
 import ./column { Damaged }
 import ./encoder
 import ./index { Index, NotAnIndex }
+import ./links { NameId }
 import ./listing
 import ./packer { Packer }
-import ./report
+import ./report { Report }
 import ./span { Edition }
 
 // Packs the editions of a species checklist into one index, and traces old names through them.
 type Command =
   | pack(editions: EditionFiles, Pack)  // make an index of these editions, oldest first
-  | list(index: cli.File, year: Year)   // print an edition exactly as it was supplied
-  | info(index: cli.File)               // print an index's editions, and how much it holds
+  // follow the name on a label of that year
+  | trace(index: cli.File, name: Text, year: Year, Trace)
+  | list(index: cli.File, year: Year)  // print an edition exactly as it was supplied
+  | info(index: cli.File)              // print an index's editions, and how much it holds
 
 data Pack {
   out: cli.File,  // where to save the index
+}
+
+data Trace {
+  author: Text?,  // the name's author, as the checklist writes it
+  to: Year?,      // the edition to find the name in, if not the newest
 }
 
 type EditionFiles = List<cli.File> where it.size > 0
 
 Command is cli.Cli
 Pack is cli.Cli { out as "-o --out INDEX" }
+Trace is cli.Cli { author as "--author AUTHOR", to as "--to YEAR" }
+
+const curator_exit_code: u8 = 3
 
 data Refusal { message: Text }
 
@@ -56,8 +67,8 @@ fn may_replace(out: Path) -> Bool {
   file.size() == 0 or file.read_exact(0, index.magic.size) == index.magic.bytes
 }
 
-// Prints what `query` makes of the index in the file.
-fn print_from(file: cli.File, query: fn(Index) -> List<u8> fails Damaged | Refusal) {
+// Prints what `query` makes of the index in the file, and returns the exit code.
+fn print_from(file: cli.File, query: fn(Index) -> Report fails Damaged | Refusal) -> u8 {
   bytes = io.read(file.path())
   output = query(index.open(bytes)) catch e {
     fail match e {
@@ -67,7 +78,8 @@ fn print_from(file: cli.File, query: fn(Index) -> List<u8> fails Damaged | Refus
     }
   }
 
-  io.with_stdout(add => add(output))
+  io.with_stdout(add => add(output.text))
+  if output.needs_curator { curator_exit_code } else { 0 }
 }
 
 fn edition_of(index: Index, year: Year) -> Edition {
@@ -77,22 +89,47 @@ fn edition_of(index: Index, year: Year) -> Edition {
   })
 }
 
-fn run(command: Command) {
+// Returns the names that a label may mean: all that have its words, or just its author's.
+fn names_for(index: Index, words: Str, author: Text?) -> List<NameId> {
+  (genus, species) = checklist.split_words(words)
+  names = index.names_called(genus, species)
+  if names.is_empty() { fail Refusal { message: "no edition has the name {words}" } }
+  wanted = author else return names
+
+  authors = names.map(name => index.name(name).author.utf8_lossy())
+  found = authors.find(wanted) else fail Refusal {
+    message: "no edition has {words} by {wanted}, only by {authors.join("; ")}",
+  }
+
+  [names[found]]
+}
+
+fn resolve(index: Index, words: Str, year: Year, options: Trace) -> Report {
+  wanted = if options.to is some(to) { edition_of(index, to) } else { index.newest }
+  report.resolution(index, names_for(index, words, options.author), year, wanted)
+}
+
+// Returns the exit code.
+fn run(command: Command) -> u8 {
   match command {
-    :pack(editions, options) => pack(editions, options.out.path(), options.out.text())
-    :list(file, year) => print_from(file, index => listing.text_of(index, edition_of(index, year)))
-    :info(file) => print_from(file, index => report.contents(index))
+    :pack(editions, options) => {
+      pack(editions, options.out.path(), options.out.text())
+      0
+    }
+    :trace(file, words, year, options) =>
+      print_from(file, index => resolve(index, words, year, options))
+    :list(file, year) =>
+      print_from(file, index => Report { text: listing.text_of(index, edition_of(index, year)) })
+    :info(file) => print_from(file, index => Report { text: report.contents(index) })
   }
 }
 
 fn main() -> u8 {
   command = cli.read<Command>("oldname") catch e { return cli.report(e) }
   run(command) catch e {
-    return match e {
+    match e {
       Refusal(refusal) => io.report(1, "oldname: {system.unquoted_line(refusal.message)}")
       io.Error(reason) => io.report(1, "oldname: {reason}")
     }
   }
-
-  0
 }

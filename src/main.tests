@@ -88,3 +88,127 @@ test "two commands at once act as if one ran after the other" (one: Concurrent, 
     with scenarios {
   with_tool(() => check_concurrent(one.arguments, other.arguments, reads: ["info index"]))
 }
+
+const foxes = embed "../examples/"
+
+// The machine starts with an index of the editions in examples/.
+fn with_foxes(scene: fn()) {
+  scenarios.run(main, autostart: false, () => {
+    write_file("foxes", index_file(foxes.map(((_, text)) => text.utf8_lossy())))
+    scene()
+  })
+}
+
+test "a label with one answer is traced to the newest edition, or the one asked for"
+    with scenarios {
+  with_foxes(() => {
+    expect run_command("trace foxes 'Vulpina nivea' 1912") == CommandResult {
+      stdout: """
+        Vulpina nivea Oakes, 1888, on a label of 1912
+          1905  Vulpina nivea Oakes, 1888 is accepted
+          1965  Vulpina nivea Oakes, 1888 is merged into Vulpina alba Holt, 1850
+        In the 2000 edition:
+          Vulpina alba Holt, 1850  [Fenridae > Vulpina]
+
+        """,
+    }
+
+    expect run_command("trace foxes 'Vulpina borealis' 2020 --to 1905") == CommandResult {
+      stdout: """
+        Vulpina borealis Ibsen, 1961, on a label of 2020
+          2000  Vulpina borealis Ibsen, 1961 is accepted
+          1930  Vulpina borealis Ibsen, 1961 was part of Vulpina rufa (Marsh, 1871)
+          1905  Vulpina rufa (Marsh, 1871) was called Canella rufa Marsh, 1871
+        In the 1905 edition:
+          Canella rufa Marsh, 1871  [Fenridae > Canella]
+
+        """,
+    }
+  })
+}
+
+test "a split gives every successor, a mark and exit code 3" with scenarios {
+  with_foxes(() => {
+    expect run_command("trace foxes 'Canella rufa' 1912") == CommandResult {
+      exit_code: 3,
+      stdout: """
+        Canella rufa Marsh, 1871, on a label of 1912
+          1905  Canella rufa Marsh, 1871 is accepted
+          1930  Canella rufa Marsh, 1871 is renamed Vulpina rufa (Marsh, 1871)
+          1965  Vulpina rufa (Marsh, 1871) is split into Vulpina australis Ibsen, 1961; Vulpina borealis Ibsen, 1961
+        In the 2000 edition:
+          Vulpina australis Ibsen, 1961  [Fenridae > Vulpina]
+          Vulpina borealis Ibsen, 1961  [Fenridae > Vulpina]
+        CURATOR: the species is split in the 1965 edition
+
+        """,
+    }
+  })
+}
+
+test "a label with no author is traced once for each author of its name" with scenarios {
+  holt = """
+    Vulpina minor Holt, 1850, on a label of 1930
+      1930  Vulpina minor Holt, 1850 is accepted
+    In the 1965 edition:
+      Vulpina minor Holt, 1850  [Fenridae > Vulpina]
+
+    """
+  quill = """
+    Vulpina minor Quill, 1899, on a label of 1930
+      1930  Vulpina minor Quill, 1899 is a synonym of Vulpina quilli Adair, 1928
+    In the 1965 edition:
+      Vulpina quilli Adair, 1928  [Fenridae > Vulpina]
+
+    """
+  with_foxes(() => {
+    command = "trace foxes 'Vulpina minor' 1930 --to 1965"
+    expect run_command("{command} --author 'Holt, 1850'") == CommandResult { stdout: holt }
+    expect run_command("{command} --author 'Quill, 1899'") == CommandResult { stdout: quill }
+    expect run_command(command) == CommandResult {
+      exit_code: 3,
+      stdout: "{holt}\n{quill}\nCURATOR: 2 authors have used this name; choose one with --author\n",
+    }
+  })
+}
+
+test "a name that the checklist lacked at either end is marked" with scenarios {
+  with_foxes(() => {
+    expect run_command("trace foxes Fenridae 1890 --to 1905") == CommandResult {
+      exit_code: 3,
+      stdout: """
+        Fenridae Holt, 1850, on a label of 1890
+          1905  Fenridae Holt, 1850 is accepted
+        In the 1905 edition:
+          Fenridae Holt, 1850
+        CURATOR: the checklist didn't have this name in 1890
+
+        """,
+    }
+
+    write_file("gap", index_file([edition(1900, "Aa"), edition(1910, "")]))
+    expect run_command("trace gap Aa 1900") == CommandResult {
+      exit_code: 3,
+      stdout: """
+        Aa Holt, on a label of 1900
+          1900  Aa Holt is accepted
+          1910  Aa Holt is dropped
+        In the 1910 edition:
+          no name
+        CURATOR: the species has no name in the 1910 edition
+
+        """,
+    }
+  })
+}
+
+test "an unknown name, author or edition is refused" with scenarios {
+  with_foxes(() => {
+    expect run_command("trace foxes 'Canella alba' 1912")
+      == refusal("no edition has the name Canella alba")
+    expect run_command("trace foxes 'Vulpina minor' 1912 --author Holt")
+      == refusal("no edition has Vulpina minor by Holt, only by Holt, 1850; Quill, 1899")
+    expect run_command("trace foxes Vulpina 1912 --to 1950")
+      == refusal("there's no edition of 1950; the index has 1905, 1930, 1965, 2000")
+  })
+}

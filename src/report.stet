@@ -1,6 +1,13 @@
 // The wording of what the commands print.
+import ./checklist { Year }
 import ./column { Damaged }
 import ./index { Index }
+import ./lineage
+import ./links { NameId }
+import ./span { Edition }
+import ./trace { Change, Doubt, Trace }
+
+pub data Report { text: List<u8>, needs_curator: Bool = false }
 
 pub fn contents(index: Index) -> List<u8> fails Damaged {
   var out = List<u8>()
@@ -18,4 +25,94 @@ pub fn contents(index: Index) -> List<u8> fails Damaged {
   out.extend("returns of a lapsed link: {index.earlier.link.size}\n")
   out.extend("jumps in row order: {index.jumps.after.size}\n")
   out
+}
+
+// Traces each of the names that a label may mean. They differ only in their authors.
+pub fn resolution(index: Index, labels: [NameId], year: Year, wanted: Edition) -> Report
+    fails Damaged {
+  // The program never chooses between two authors.
+  claim if succeeds and labels.size > 1 { result.needs_curator }
+
+  years = index.years()
+  var out = List<u8>(), needs_curator = labels.size > 1
+  for number, label in labels {
+    invariant if labels.size > 1 { needs_curator }
+
+    traced = trace.follow(index, label, year, wanted)
+    if number > 0 { out.push('\n') }
+    out.extend(concat([full_name(index, label), ", on a label of {year}\n"]))
+    write_steps(edit out, index, traced, years)
+    write_names(edit out, index, traced, wanted, years[wanted])
+    for doubt in traced.doubts { out.extend("CURATOR: {doubt_text(doubt, years, year)}\n") }
+    if not traced.doubts.is_empty() { needs_curator = true }
+  }
+
+  if labels.size > 1 {
+    out.extend("\nCURATOR: {labels.size} authors have used this name; choose one with --author\n")
+  }
+
+  Report { text: out, needs_curator }
+}
+
+fn write_steps(edit out: List<u8>, index: Index, traced: Trace, years: [Year]) fails Damaged {
+  for step in traced.steps {
+    out.extend(concat([
+      "  {years[step.edition]}  ",
+      full_name(index, step.name),
+      " {change_text(step.change)}",
+    ]))
+    if step.change != :accepted {
+      for number, name in step.names {
+        out.extend(if number == 0 { " " } else { "; " })
+        out.extend(full_name(index, name))
+      }
+    }
+
+    out.push('\n')
+  }
+}
+
+// Writes each name that fits, with the groups that it belongs to.
+fn write_names(edit out: List<u8>, index: Index, traced: Trace, edition: Edition, year: Year)
+    fails Damaged {
+  out.extend("In the {year} edition:\n")
+  if traced.names.is_empty() { out.extend("  no name\n") }
+  for name in traced.names {
+    out.extend(concat(["  ", full_name(index, name)]))
+    groups = lineage.parents(index, name, edition)
+    for number, group in groups {
+      out.extend(if number == 0 { "  [" } else { " > " })
+      index.name(group).write_words(edit out)
+    }
+
+    out.extend(if groups.is_empty() { "\n" } else { "]\n" })
+  }
+}
+
+fn full_name(index: Index, id: NameId) -> List<u8> fails Damaged {
+  var text = List<u8>()
+  index.name(id).write(edit text, ' ')
+  text
+}
+
+table change_text(change: Change) -> Str {
+  :accepted       => "is accepted"
+  :synonym        => "is a synonym of"
+  :renamed        => "is renamed"
+  :merged         => "is merged into"
+  :split          => "is split into"
+  :dropped        => "is dropped"
+  :renamed_from   => "was called"
+  :split_from     => "was part of"
+  :merged_from    => "was divided among"
+  :not_yet_listed => "wasn't listed"
+  :relisted       => "is listed as"
+}
+
+fn doubt_text(doubt: Doubt, years: [Year], label_year: Year) -> Text {
+  match doubt {
+    :label_unlisted => "the checklist didn't have this name in {label_year}"
+    :several(edition) => "the species is split in the {years[edition]} edition"
+    :no_name(edition) => "the species has no name in the {years[edition]} edition"
+  }
 }

@@ -25,6 +25,9 @@ for year in 1905 1930 1965 2000; do
   cmp out "$examples/$year.tsv"
 done
 
+expect_exit 3 "$PROGRAM" trace foxes.idx 'Canella rufa' 1912
+expect_text out 'CURATOR: the species is split in the 1965 edition'
+
 expect_exit 1 "$PROGRAM" info missing
 expect_text err 'no such file or folder'
 
