@@ -1,0 +1,57 @@
+#!/bin/sh
+# Packs a large checklist with the built program, lists every edition, and traces some labels.
+# Set SPECIES and EDITIONS to try other sizes.
+set -eu
+
+species=${SPECIES:-200000}
+editions=${EDITIONS:-8}
+last=$((1900 + editions - 1))
+
+# Of each 20 species, one is renamed, one is split, one is merged and one is described late.
+write_edition() {
+  awk -v species="$species" -v editions="$editions" -v edition="$1" '
+    function word(n,    text) {
+      for (text = ""; n > 0 || text == ""; n = int(n / 16)) text = text syllable[n % 16 + 1]
+      return text
+    }
+    function genus(g) { return "V" word(g) "\t" author(g) }
+    function author(n) { return "H" word(n * 31 % 5003) ", " (1800 + n % 7) }
+    function name(i, ending) {
+      return "V" word(int(i / 10)) " " word(i * 7919 % 300007) ending "\t" author(i)
+    }
+    function accept(i, ending) { print name(i, ending) "\tin\t" genus(int(i / 10)) }
+    function replace(i, ending) {
+      accept(i, ending)
+      print name(i, "") "\tsynonym-of\t" name(i, ending)
+    }
+    BEGIN {
+      split("ba ce di fo gu la me ni po ru sa te vi xo za ly", syllable)
+      print "edition " (1900 + edition) "\nLife\tHolt"
+      for (i = 0; i < species; i++) {
+        if (i % 10 == 0) print genus(i / 10) "\tin\tLife\tHolt"
+        changed = edition > int(i / 20) % (editions - 1)
+        if (i % 20 == 0 && changed) replace(i, "nsis")
+        else if (i % 20 == 1 && changed) { replace(i, "nsis"); replace(i, "ides") }
+        else if (i % 20 == 2 && changed) print name(i, "") "\tsynonym-of\t" name(i + 2, "")
+        else if (i % 20 != 3 || changed) accept(i, "")
+      }
+    }' > "$((1900 + $1)).tsv"
+}
+
+for edition in $(seq 0 $((editions - 1))); do write_edition "$edition"; done
+"$PROGRAM" pack ./*.tsv -o index
+
+for year in $(seq 1900 "$last"); do "$PROGRAM" list index "$year" | cmp - "$year.tsv"; done
+
+# There's one link for each different row, and all the editions take less room than half of one.
+rows=$(cat ./*.tsv | grep -v '^edition' | LC_ALL=C sort -u | wc -l)
+"$PROGRAM" info index | grep -qx "links: $rows"
+[ "$(wc -c < index)" -lt $(($(wc -c < "$last.tsv") / 2)) ]
+
+"$PROGRAM" trace index 'Vba ba' 1900 > out
+[ "$(tail -n 1 out)" = '  Vba bansis Hba, 1800  [Life > Vba]' ]
+
+code=0
+"$PROGRAM" trace index 'Vba lyzazace' 1900 > out || code=$?
+[ "$code" = 3 ]
+[ "$(grep -c 'Life > Vba' out)" = 2 ]
