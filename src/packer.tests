@@ -39,3 +39,10 @@ test "editions have to come oldest first" {
     problem: :out_of_order,
   }
 }
+
+test "a repeated row is refused when the edition before had it too" {
+  expect packed([edition(1900, "a; b"), edition(1910, "b; a; b")]) fails Mistake {
+    line_number: 4,
+    problem: :repeated_row,
+  }
+}

@@ -27,7 +27,7 @@ fn columns(name: Str) -> Text {
 
 pub fn packed(editions: [Text]) -> Packer {
   var packer = Packer.new()
-  for text in editions { packer = packer.with_edition(text) }
+  for text in editions { packer = packer.with_edition(text.bytes) }
   packer
 }
 
