@@ -1,0 +1,98 @@
+// Compares a trace with a plain model of README.md's rules, which works on whole editions. The
+// editions here are arbitrary, and needn't make sense as a history.
+import ./checklist { Year }
+import ./index
+import ./samples { edition, id_of, index_file, short_form }
+import ./span { Edition }
+import ./trace
+
+// Two of these differ only in their author.
+const names: List<Text> = ["a", "a/Marsh", "b", "c"]
+
+type Number = Int where 0 <= it < 4
+type Entry = unlisted | accepted(partly: Number?) | synonym(Number, Number?)
+type Checklist = [Entry; 4]
+
+fn is_accepted(list: Checklist, name: Int) -> Bool { list[name] is :accepted(_) }
+
+// Links to a name that isn't accepted are left out, as `pack` would refuse them.
+fn leads_to(list: Checklist, name: Int, species: Int) -> Bool {
+  is_accepted(list, species)
+    and (name == species
+      or list[name] is :synonym(one, other) and (one == species or other == species))
+}
+
+fn moves_part(list: Checklist, whole: Int, part: Int) -> Bool {
+  whole != part and is_accepted(list, part) and list[whole] is :accepted(some(to)) and to == part
+}
+
+fn those(test: fn(Int) -> Bool) -> List<Int> { List.filled_by(names.size, n => n).filter(test) }
+
+fn rows(list: Checklist) -> Text {
+  var text = ""
+  for n, name in names {
+    if is_accepted(list, n) { text.add("{name};") }
+    for m, other in names {
+      if n != m and leads_to(list, n, m) { text.add("{name} synonym-of {other};") }
+      if moves_part(list, n, m) { text.add("{name} partly {other};") }
+    }
+  }
+
+  text
+}
+
+fn species_for(list: Checklist, name: Int) -> List<Int> { those(n => leads_to(list, name, n)) }
+
+fn species_and_parts(list: Checklist, name: Int) -> List<Int> {
+  var found = species_for(list, name)
+  for _ in names {
+    found = those(n => found.any(whole => whole == n or moves_part(list, whole, n)))
+  }
+
+  found
+}
+
+fn carries_on(earlier: Checklist, from: Int, later: Checklist, to: Int) -> Bool {
+  those(n => species_for(earlier, n) == [from]).any(n => species_and_parts(later, n).has(to))
+}
+
+// Returns the names that fit, and whether they're marked for a curator.
+fn expected(lists: [Checklist], label: Int, from: Int, to: Int) -> (List<Text>, Bool) {
+  listings = List.filled_by(lists.size, e => e).filter(e => species_for(lists[e], label).size > 0)
+  var at = listings.last_where(e => e <= from) else listings[0]
+  var fitting = species_for(lists[at], label), trail = fitting + [label]
+  var is_marked = at != from or fitting.size != 1
+  while at != to {
+    next = if at < to { at + 1 } else { at - 1 }
+    (here, there) = (lists[at], lists[next])
+    fitting = those(n => if next > at {
+      fitting.any(was => carries_on(here, was, there, n))
+        or trail.any(was => species_and_parts(there, was).has(n))
+    } else {
+      fitting.any(was => carries_on(there, n, here, was))
+        or trail.any(was => leads_to(there, was, n))
+    })
+
+    trail.extend(fitting)
+    if fitting.size != 1 { is_marked = true }
+    at = next
+  }
+
+  (fitting.map(n => names[n]), is_marked)
+}
+
+test "every trace agrees with the model" (lists: [Checklist; 5]) {
+  file = index_file(List.filled_by(lists.size, e => edition(1900 + e, rows(lists[e]))))
+  packed = index.open(file)
+  for number, name in names {
+    label = id_of(packed, name)
+    expect (label is none) == lists.all(list => species_for(list, number).is_empty())
+    for from in 0..lists.size {
+      for to in 0..lists.size {
+        traced = trace.follow(packed, label else continue, Year(1900 + from), Edition(to))
+        found = traced.names.map(id => short_form(packed, id)).sorted()
+        expect (found, not traced.doubts.is_empty()) == expected(lists, number, from, to)
+      }
+    }
+  }
+}
