@@ -16,7 +16,8 @@ pub type Words = Numbering<List<u8>>
 
 pub type Catalog {
   pub readonly genera: Words = Map(),
-  pub readonly species: Words = Map(),
+  // Word 0 is a group's lack of one.
+  pub readonly species: Words = Map.of_pairs([(List<u8>(), ())]),
   pub readonly authors: Words = Map(),
   pub readonly names: Numbering<NameKey> = Map(),
   pub readonly links: Numbering<Link> = Map(),

@@ -9,7 +9,7 @@ test "genus and species words are numbered separately, and each is kept once" {
   expect catalog.genera.size == 2 and catalog.authors.size == 1
   expect catalog.species.size == 2  // One is the empty word that a genus has.
   expect catalog.names.size == 3
-  expect catalog.names.key_at(2) == NameKey { genus: 1, species: 0, author: 0 }
+  expect catalog.names.key_at(2) == NameKey { genus: 1, species: 1, author: 0 }
 }
 
 test "the same words from two authors are two names" {

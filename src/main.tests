@@ -31,7 +31,7 @@ test "editions are packed, counted and listed" with scenarios {
       edition 1900: 2 rows
       edition 1930: 5 rows
       genus words: 1
-      species words: 4
+      species words: 3
       authors: 1
       names: 4
       links: 6

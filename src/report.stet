@@ -18,7 +18,7 @@ pub fn contents(index: Index) -> List<u8> fails Damaged {
   }
 
   out.extend("genus words: {index.genera.count()}\n")
-  out.extend("species words: {index.species.count()}\n")
+  out.extend("species words: {Int(index.species.count()) - 1}\n")  // The first is the empty word.
   out.extend("authors: {index.authors.count()}\n")
   out.extend("names: {index.names.genus.size}\n")
   out.extend("links: {index.links.name.size}\n")
