@@ -40,7 +40,7 @@ const curator_exit_code: u8 = 3
 data Refusal { message: Text }
 
 fn pack(editions: [cli.File], out: Path, out_name: Str) {
-  // The index is written in one piece, and only once every edition has been accepted.
+  // There's no index of just some of the editions along the way, for a crash to leave behind.
   claim io.save.calls.size <= 1
 
   if not may_replace(out) {

@@ -12,9 +12,8 @@ pub data Report { text: List<u8>, needs_curator: Bool = false }
 pub fn contents(index: Index) -> List<u8> fails Damaged {
   var out = List<u8>()
   for edition, year in index.years() {
-    out.extend(
-      "edition {year}: {Int(index.editions.row_count.get(edition)).with_noun("row", "rows")}\n"
-    )
+    rows = Int(index.editions.row_count.get(edition))
+    out.extend("edition {year}: {rows.with_noun("row", "rows")}\n")
   }
 
   out.extend("genus words: {index.genera.count()}\n")
@@ -32,6 +31,11 @@ pub fn resolution(index: Index, labels: [NameId], year: Year, wanted: Edition) -
     fails Damaged {
   // The program never chooses between two authors.
   claim if succeeds and labels.size > 1 { result.needs_curator }
+
+  // A report that isn't marked has exactly one name in it.
+  claim if succeeds and not result.needs_curator {
+    every label in labels { trace.follow(index, label, year, wanted).names.size == 1 }
+  }
 
   years = index.years()
   var out = List<u8>(), needs_curator = labels.size > 1
