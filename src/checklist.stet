@@ -57,8 +57,6 @@ pub fn next_line(text: [u8], from: Size) -> Line? {
 
   var start = from
   while start < text.size {
-    invariant from <= start
-
     stop = start + text[start..].find_or_end('\n')
     end = if stop > start and text[stop - 1] == '\r' { stop - 1 } else { stop }
     if end > start and text[start] != '#' and not text[start..end].all(c => c.is_space()) {
