@@ -12,3 +12,12 @@
 4. The same name from two authors is never taken for one name.
 5. Each word, name and link is stored once, and a link that doesn't change takes no more entries.
 6. A damaged index is refused, and a pack that fails leaves the old index as it was.
+
+## Other rules
+- Names and authors are compared byte for byte, so case, accents and parentheses all count. Every name needs an author, even if that's `Anon.`.
+- A name's first word is its genus word, or the name of a higher group. All the rest is its species word, so a subspecies is a name of its own.
+- `pack` refuses the first bad row that it finds, with its file and line. A row is bad if it's repeated, isn't UTF-8, has a control character or a stray space, links a name to itself, gives a name a second parent, makes an accepted name a synonym, or puts a group inside itself.
+- `pack` replaces only an index or an empty file. To add an edition, pack them all again.
+- `list` and `--to` take the exact year of an edition. A label's year may be any from 1 to 9999.
+- If the label's own edition doesn't have its name, the trace starts from the latest earlier edition that does, or else from the first later one.
+- Moving a species to another group, with no change of name, isn't a step. An answer shows its groups in the edition that was asked for.
