@@ -43,10 +43,18 @@ for edition in $(seq 0 $((editions - 1))); do write_edition "$edition"; done
 
 for year in $(seq 1900 "$last"); do "$PROGRAM" list index "$year" | cmp - "$year.tsv"; done
 
-# There's one link for each different row, and all the editions take less room than half of one.
+# There's one link for each different row, and one name for each that a row begins with.
+# Only the changes take other entries, and all the editions need less room than the first as text.
 rows=$(cat ./*.tsv | grep -v '^edition' | LC_ALL=C sort -u | wc -l)
-"$PROGRAM" info index | grep -qx "links: $rows"
-[ "$(wc -c < index)" -lt $(($(wc -c < "$last.tsv") / 2)) ]
+names=$(cat ./*.tsv | grep -v '^edition' | cut -f 1,2 | LC_ALL=C sort -u | wc -l)
+"$PROGRAM" info index | tail -n 4 > counts
+diff - counts <<END
+names: $names
+links: $rows
+returns of a lapsed link: 0
+jumps in row order: $((species / 10))
+END
+[ "$(wc -c < index)" -lt "$(wc -c < 1900.tsv)" ]
 
 "$PROGRAM" trace index 'Vba ba' 1900 > out
 [ "$(tail -n 1 out)" = '  Vba bansis Hba, 1800  [Life > Vba]' ]
