@@ -7,13 +7,13 @@ import ./span { Edition }
 import ./trace
 
 // Two of these differ only in their author.
-const names: List<Text> = ["a", "a/Marsh", "b", "c"]
+pub const names: List<Text> = ["a", "a/Marsh", "b", "c"]
 
-type Number = Int where 0 <= it < 4
-type Entry = unlisted | accepted(partly: Number?) | synonym(Number, Number?)
-type Checklist = [Entry; 4]
+pub type Number = Int where 0 <= it < 4
+pub type Entry = unlisted | accepted(partly: Number?) | synonym(Number, Number?)
+pub type Checklist = [Entry; 4]
 
-fn is_accepted(list: Checklist, name: Int) -> Bool { list[name] is :accepted(_) }
+pub fn is_accepted(list: Checklist, name: Int) -> Bool { list[name] is :accepted(_) }
 
 // Links to a name that isn't accepted are left out, as `pack` would refuse them.
 fn leads_to(list: Checklist, name: Int, species: Int) -> Bool {
@@ -26,7 +26,7 @@ fn moves_part(list: Checklist, whole: Int, part: Int) -> Bool {
   whole != part and is_accepted(list, part) and list[whole] is :accepted(some(to)) and to == part
 }
 
-fn those(test: fn(Int) -> Bool) -> List<Int> { List.filled_by(names.size, n => n).filter(test) }
+pub fn those(test: fn(Int) -> Bool) -> List<Int> { List.filled_by(names.size, n => n).filter(test) }
 
 fn rows(list: Checklist) -> Text {
   var text = ""
@@ -41,9 +41,14 @@ fn rows(list: Checklist) -> Text {
   text
 }
 
-fn species_for(list: Checklist, name: Int) -> List<Int> { those(n => leads_to(list, name, n)) }
+// The editions are those of 1900, 1901 and so on.
+pub fn index_of(lists: [Checklist]) -> List<u8> {
+  index_file(List.filled_by(lists.size, e => edition(1900 + e, rows(lists[e]))))
+}
 
-fn species_and_parts(list: Checklist, name: Int) -> List<Int> {
+pub fn species_for(list: Checklist, name: Int) -> List<Int> { those(n => leads_to(list, name, n)) }
+
+pub fn species_and_parts(list: Checklist, name: Int) -> List<Int> {
   var found = species_for(list, name)
   for _ in names {
     found = those(n => found.any(whole => whole == n or moves_part(list, whole, n)))
@@ -52,14 +57,18 @@ fn species_and_parts(list: Checklist, name: Int) -> List<Int> {
   found
 }
 
-fn carries_on(earlier: Checklist, from: Int, later: Checklist, to: Int) -> Bool {
+pub fn carries_on(earlier: Checklist, from: Int, later: Checklist, to: Int) -> Bool {
   those(n => species_for(earlier, n) == [from]).any(n => species_and_parts(later, n).has(to))
 }
 
-// Returns the names that fit, and whether they're marked for a curator.
-fn expected(lists: [Checklist], label: Int, from: Int, to: Int) -> (List<Text>, Bool) {
+pub fn starting_edition(lists: [Checklist], label: Int, from: Int) -> Int {
   listings = List.filled_by(lists.size, e => e).filter(e => species_for(lists[e], label).size > 0)
-  var at = listings.last_where(e => e <= from) else listings[0]
+  listings.last_where(e => e <= from) else listings[0]
+}
+
+// Returns the names that fit, and whether they're marked for a curator.
+pub fn expected(lists: [Checklist], label: Int, from: Int, to: Int) -> (List<Text>, Bool) {
+  var at = starting_edition(lists, label, from)
   var fitting = species_for(lists[at], label), trail = fitting + [label]
   var is_marked = at != from or fitting.size != 1
   while at != to {
@@ -82,7 +91,7 @@ fn expected(lists: [Checklist], label: Int, from: Int, to: Int) -> (List<Text>, 
 }
 
 test "every trace agrees with the model" (lists: [Checklist; 5]) {
-  file = index_file(List.filled_by(lists.size, e => edition(1900 + e, rows(lists[e]))))
+  file = index_of(lists)
   packed = index.open(file)
   for number, name in names {
     label = id_of(packed, name)

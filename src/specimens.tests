@@ -1,10 +1,11 @@
 // Checks a trace against the truth. Five populations are sorted into species again and again, each
 // edition records what changed, and a specimen from each population is labeled and traced.
 import ./checklist { Year }
-import ./index
+import ./index { Index }
+import ./links { NameId }
 import ./samples { edition, id_of, index_file, short_form }
 import ./span { Edition }
-import ./trace
+import ./trace { Step }
 
 const population_count = 5
 
@@ -87,9 +88,41 @@ fn check_specimens(revisions: [Revision]) {
         expect names.all(name => truth.any(accepted => name == "{accepted}"))
         if traced.doubts.is_empty() { expect names == ["{truth[population]}"] }
         if from == to { expect traced.doubts == [] }
+        for step in traced.steps[1..] { check_step(packed, step, namings) }
+        for later in from + 1..=to {
+          (before, now) = (namings[later - 1], namings[later])
+          parts = Set.of(members(before, before[population]).map(member => now[member]))
+          if parts.size > 1 {
+            expect not traced.doubts.is_empty()
+            expect traced.steps.any(step => {
+              step.edition == later
+                and step.change == :split
+                and number_of(packed, step.name) == before[population]
+                and Set.of(step.names.map(name => number_of(packed, name))).has_all(parts)
+            })
+          }
+        }
       }
     }
   }
+}
+
+fn members(naming: Naming, species: Int) -> Set<Int> {
+  Set.of(List.filled_by(population_count, p => p).filter(p => naming[p] == species))
+}
+
+fn number_of(index: Index, name: NameId) -> Int {
+  short_form(index, name).to_int() else panic("every name is a number")
+}
+
+// A renaming keeps just the same populations, and a merger adds others to them.
+fn check_step(index: Index, step: Step, namings: [Naming]) {
+  if step.change is not :renamed | :merged | :renamed_from | :split_from { return }
+  left = if step.change is :renamed | :merged { Int(step.edition) - 1 } else { step.edition + 1 }
+  before = members(namings[left], number_of(index, step.name))
+  now = members(namings[step.edition], number_of(index, step.names[0]))
+  expect step.names.size == 1 and now.has_all(before)
+  expect (now == before) == (step.change is :renamed | :renamed_from)
 }
 
 test "a specimen's true name is always among the answers, and is the answer if there's no mark" (

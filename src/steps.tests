@@ -1,0 +1,142 @@
+// Reads a printed report as a curator would, and checks each step against the plain model. The
+// steps alone have to lead from the label to just the names that are printed as the answer.
+import ./checklist { Year }
+import ./index
+import ./model { Checklist, carries_on, species_and_parts, species_for, those }
+import ./report
+import ./samples { id_of }
+import ./span { Edition }
+
+data PrintedStep { edition: Int, name: Int, words: Text, names: List<Int> }
+
+data PrintedReport {
+  steps: List<PrintedStep> = [],
+  answer: List<Int> = [],
+  is_marked: Bool = false,
+}
+
+fn number_of(printed: Str) -> Int {
+  short = printed.trim().trim_suffix(" Holt").replace(" ", "/")
+  model.names.find(short) else panic("{printed} isn't a name")
+}
+
+// In "  1901  a Holt is split into b Holt; c Holt", each name takes two words.
+fn read_step(line: Str) -> PrintedStep {
+  parts = line.split_text("; ")
+  words = parts[0].words().list()
+  has_names = words.last() == "Holt" or words.last() == "Marsh"
+  end = if has_names { words.size - 2 } else { words.size }
+  var names = parts[1..].map(number_of)
+  if has_names { names.push(number_of(words[end..].join(" "))) }
+  PrintedStep {
+    edition: (words[0].to_int() else panic("a step begins with a year")) - 1900,
+    name: number_of(words[1..3].join(" ")),
+    words: words[3..end].join(" "),
+    names: names.sorted(),
+  }
+}
+
+fn read_report(text: Str) -> PrintedReport {
+  var printed = PrintedReport {}, is_answer = false
+  for line in text.lines()[1..] {
+    if line.starts_with("In the ") {
+      is_answer = true
+    } else if line.starts_with("CURATOR: ") {
+      printed.is_marked = true
+    } else if not is_answer {
+      printed.steps.push(read_step(line))
+    } else if line != "  no name" {
+      printed.answer.push(number_of(line))
+    }
+  }
+
+  printed
+}
+
+// Returns the step that a species has to get between neighboring editions, if it needs one.
+fn expected_step(lists: [Checklist], name: Int, at: Int, next: Int) -> PrintedStep? {
+  names = those(n => is_tied(lists, at, name, next, n))
+  if names == [name] { return none }
+  has_company = those(n => n != name and names.any(to => is_tied(lists, at, n, next, to))).size > 0
+  (forward, back) = match names.size {
+    0 => ("is dropped", "wasn't listed")
+    1 if has_company => ("is merged into", "was part of")
+    1 => ("is renamed", "was called")
+    else => ("is split into", "was divided among")
+  }
+
+  PrintedStep { edition: next, name, words: if next > at { forward } else { back }, names }
+}
+
+fn is_tied(lists: [Checklist], at: Int, name: Int, next: Int, other: Int) -> Bool {
+  if next > at {
+    carries_on(lists[at], name, lists[next], other)
+  } else {
+    carries_on(lists[next], other, lists[at], name)
+  }
+}
+
+fn check_steps(lists: [Checklist], label: Int, from: Int, to: Int, printed: PrintedReport) {
+  var at = model.starting_edition(lists, label, from)
+  var fitting = species_for(lists[at], label), trail = fitting + [label]
+  expect printed.steps[0]
+    == if model.is_accepted(lists[at], label) {
+      PrintedStep { edition: at, name: label, words: "is accepted", names: [] }
+    } else {
+      PrintedStep { edition: at, name: label, words: "is a synonym of", names: fitting }
+    }
+
+  var unread = copy printed.steps[1..]
+  while at != to {
+    next = if at < to { at + 1 } else { at - 1 }
+
+    // A name carries on unchanged, or else has a step that says what became of it.
+    changes = fitting.filter_map(name => expected_step(lists, name, at, next))
+    expect unread.first_items(changes.size).sorted_by(step => step.name) == changes
+    unread.remove_range(0, changes.size)
+    var reached = fitting.filter(name => changes.all(step => step.name != name))
+    for step in changes { reached.extend(step.names) }
+
+    // Any other step takes up a name that has fitted before, and has to add to the answer.
+    while unread.size > 0 and unread[0].edition == next {
+      step = unread.remove(0)
+      expect step.words == "is listed as" and trail.has(step.name)
+      expect step.names
+        == if next > at {
+          species_and_parts(lists[next], step.name)
+        } else {
+          species_for(lists[next], step.name)
+        }
+
+      expect step.names.any(name => not reached.has(name))
+      reached.extend(step.names)
+    }
+
+    fitting = those(n => reached.has(n))
+    trail.extend(fitting)
+    at = next
+  }
+
+  expect unread == []
+  expect printed.answer.sorted() == fitting
+}
+
+test "the printed steps have the right words, and join the label to the printed answer" (
+  lists: [Checklist; 4],
+) {
+  file = model.index_of(lists)
+  packed = index.open(file)
+  for number, name in model.names {
+    label = id_of(packed, name) else continue
+    for from in 0..lists.size {
+      for to in 0..lists.size {
+        resolved = report.resolution(packed, [label], Year(1900 + from), Edition(to))
+        printed = read_report(resolved.text.utf8_lossy())
+        check_steps(lists, number, from, to, printed)
+        expect (printed.answer.sorted().map(n => model.names[n]), printed.is_marked)
+          == model.expected(lists, number, from, to)
+        expect resolved.needs_curator == printed.is_marked
+      }
+    }
+  }
+}
