@@ -21,6 +21,18 @@ pub table Kind | word: Str {
 // A `top` row's target is its own name.
 pub data Row { name: Name, kind: Kind, target: Name }
 
+pub spec fn Name.words(self) -> [u8] {
+  if @species.is_empty() { @genus } else { @genus + [' '] + @species }
+}
+
+pub spec fn Name.text(self, separator: u8) -> [u8] { @words() + [separator] + @author }
+
+// The row's line in an edition.
+pub spec fn Row.text(self) -> [u8] {
+  if @kind == :top { return @name.text('\t') }
+  @name.text('\t') + ['\t'] + @kind.word.bytes + ['\t'] + @target.text('\t')
+}
+
 // Where a line is in an edition's text, without its line ending.
 pub data Line { start: Size, end: Size } where start <= end
 
@@ -84,6 +96,10 @@ fn parse_heading(line: [u8]) -> Year? {
 }
 
 pub fn parse_row(line: [u8]) -> Row fails Problem {
+  // Nothing in the line is lost, so `Row.write` gives it back.
+  claim if succeeds { result.text() == line }
+  claim if succeeds and result.kind == :top { result.target == result.name }
+
   if not is_printable(line) { fail :not_text }
   (words, some(after_words)) = line.cut('\t') else fail :wrong_columns
   (author, after_author) = after_words.cut('\t')
@@ -108,6 +124,8 @@ fn is_printable(line: [u8]) -> Bool {
 }
 
 fn parse_kind(word: [u8]) -> Kind? {
+  claim if result is some(kind) { kind != :top and kind.word.bytes == word }
+
   for kind in Kind.all {
     if kind != :top and word == kind.word.bytes { return kind }
   }
@@ -116,6 +134,8 @@ fn parse_kind(word: [u8]) -> Kind? {
 }
 
 fn parse_name(words: [u8], author: [u8]) -> Name fails Problem {
+  claim if succeeds { result.words() == words and result.author == author }
+
   check_column(words)
   check_column(author)
   (genus, species) = split_words(words)
@@ -137,6 +157,8 @@ pub fn split_words(words: [u8]) -> ([u8], [u8]) {
 }
 
 pub fn Name.write_words(self, edit out: List<u8>) {
+  claim out == old out + @words()
+
   out.extend(@genus)
   if not @species.is_empty() {
     out.push(' ')
@@ -146,6 +168,8 @@ pub fn Name.write_words(self, edit out: List<u8>) {
 
 // Writes the name's words, the separator and the author.
 pub fn Name.write(self, edit out: List<u8>, separator: u8) {
+  claim out == old out + @text(separator)
+
   @write_words(edit out)
   out.push(separator)
   out.extend(@author)
@@ -153,6 +177,8 @@ pub fn Name.write(self, edit out: List<u8>, separator: u8) {
 
 // Writes the line that `parse_row` read.
 pub fn Row.write(self, edit out: List<u8>) {
+  claim out == old out + @text()
+
   @name.write(edit out, '\t')
   if @kind == :top { return }
   out.push('\t')
