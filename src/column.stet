@@ -6,6 +6,8 @@
 //   8 bytes   zeros, so that even the last number can be read with one 64-bit load
 must not panic
 
+import cursor/low_bits { number_at }
+
 const header_size = 5
 const padding = 8
 
@@ -20,39 +22,136 @@ pub type Column { pub readonly size: u32, width: Width, bits: [u8] }
 
 fn packed_size(size: u32, width: Width) -> Size { (Int(size) * width + 7) / 8 + padding }
 
+// The number at a position, read one bit at a time.
+pub spec fn Column.value(self, position: Int) -> Int { number_at(@bits, position * @width, @width) }
+
+pub spec fn Column.holds(self, values: [u32]) -> Bool {
+  @size == values.size and every i in 0..values.size { @value(i) == values[i] }
+}
+
+// Whether the bytes are just a column of these numbers.
+pub spec fn is_column_of(bytes: [u8], values: [u32]) -> Bool {
+  if bytes.size < header_size { return false }
+  width = Int(bytes[4])
+  bytes.le32(0) is some(size)
+    and size == values.size
+    and 1 <= width <= 32
+    and bytes.size == header_size + (size * width + 7) / 8 + padding
+    and every i in 0..values.size {
+      number_at(bytes, 8 * header_size + i * width, width) == values[i]
+    }
+}
+
 pub fn write(edit out: List<u8>, values: [u32]) {
   require values.size <= u32.max_value()
+  claim out.starts_with(old out) and is_column_of(out[old out.size..], values)
 
-  var all_bits = u32(1)
-  for value in values { all_bits |= value }
-  width = all_bits.bit_width()
+  width = width_for(values)
   out.put_le32(u32(values.size))
   out.push(u8(width))
+  write_numbers(edit out, values, width)
+  prove every i in 0..values.size {
+    number_at(out[old out.size..], 8 * header_size + i * width, width) == values[i]
+  } by {
+    low_bits.slice_has_same_number(out, old out.size, out.size, 8 * header_size + i * width, width)
+  }
+}
+
+fn width_for(values: [u32]) -> Width {
+  claim every value in values { Int(value) < 1 << result }
+
+  var all_bits = u32(1)
+  for at, value in values {
+    invariant all_bits >= 1 and every i in 0..at { values[i] <= all_bits }
+
+    all_bits |= value
+  }
+
+  all_bits.bit_width()
+}
+
+fn write_numbers(edit out: List<u8>, values: [u32], width: Width) {
+  require values.size <= u32.max_value()
+  proved require every value in values { Int(value) < 1 << width }
+  spec start = 8 * old out.size
+  claim out.starts_with(old out)
+    and out.size == old out.size + (values.size * width + 7) / 8 + padding
+  claim every i in 0..values.size { number_at(out, start + i * width, width) == values[i] }
 
   // Bits are collected in a 64-bit word, and written 32 at a time.
   var pending = u64(0), pending_bits = 0
-  for value in values {
-    pending |= u64(value) << pending_bits
-    pending_bits += width
-    if pending_bits >= 32 {
-      out.put_le32(u32.wrap(pending))
-      pending >>= 32
-      pending_bits -= 32
+  for done, value in values {
+    invariant 0 <= pending_bits < 32 and low_bits.is_clean_word(pending, pending_bits)
+    invariant out.starts_with(old out) and 8 * out.size + pending_bits == start + done * width
+    invariant every i in 0..done {
+      low_bits.written_number(out, out.size, pending, start + i * width, width) == values[i]
+    }
+
+    spec (out_before, pending_before) = (out, pending)
+    low_bits.append(edit out, edit pending, edit pending_bits, value, width)
+    prove every i in 0..done {
+      low_bits.written_number(out, out.size, pending, start + i * width, width) == values[i]
+    } by {
+      low_bits.matching_bits_give_same_number(
+        out,
+        out.size,
+        pending,
+        out_before,
+        out_before.size,
+        pending_before,
+        start + done * width,
+        start + i * width,
+        width,
+      )
     }
   }
 
-  out.extend(pending.le_bytes()[..(pending_bits + 7) / 8])
+  spec (unpadded, last_word) = (out, pending)
+  low_bits.pad(edit out, edit pending, edit pending_bits)
+  spec padded = out
   out.grow_by(padding, 0)
+  prove every bit in 0..start + values.size * width {
+    low_bits.bit_at(out, bit) == low_bits.written_bit(unpadded, unpadded.size, last_word, bit)
+  } by {
+    prove low_bits.bit_at(out, bit) == low_bits.written_bit(padded, padded.size, 0, bit)
+  }
+
+  prove every i in 0..values.size { number_at(out, start + i * width, width) == values[i] } by {
+    low_bits.written_number_reads_back(
+      out,
+      unpadded,
+      unpadded.size,
+      last_word,
+      start + i * width,
+      width,
+    )
+  }
 }
 
 // Reads the column that begins at `at`, and moves `at` past it.
 pub fn read(bytes: [u8], edit at: Size) -> Column fails Damaged {
+  // Whatever comes before or after a column that `write` made, it's read back, to its very end.
+  claim every end in old at..=bytes.size {
+    every values: List<u32> {
+      if is_column_of(bytes[old at..end], values) {
+        succeeds and at == end and result.holds(values)
+      }
+    }
+  }
+
   header = bytes.slice(at, at + header_size) else fail Damaged {}
   size = header.load_le32(0)
   width = Width.of(header[4]) else fail Damaged {}
   start = at + header_size
   end = start + packed_size(size, width)
   bits = bytes.slice(start, end) else fail Damaged {}
+  prove every i in 0..size {
+    number_at(bits, i * width, width)
+      == number_at(bytes[at..end], 8 * header_size + i * width, width)
+  } by {
+    low_bits.slice_has_same_number(bytes[at..end], header_size, end - at, i * width, width)
+  }
+
   at = end
   Column { size, width, bits }
 }
@@ -60,10 +159,16 @@ pub fn read(bytes: [u8], edit at: Size) -> Column fails Damaged {
 // Every position comes from the index itself, so one that's out of range means that it's damaged.
 pub inline fn Column.get(self, position: Int) -> u32 fails Damaged {
   claim succeeds == (0 <= position < @size)
+  claim if succeeds { result == @value(position) }
 
   if not 0 <= position < @size { fail Damaged {} }
   first_bit = position * @width
   word = @bits.load_le64(first_bit / 8) >> (first_bit % 8)
+  proof {
+    low_bits.shifted_load_matches(@bits, first_bit)
+    low_bits.field_is_number(word, @bits, first_bit, 0, @width)
+  }
+
   u32.wrap(word & ((u64(1) << @width) - 1))
 }
 
