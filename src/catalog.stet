@@ -24,6 +24,55 @@ pub type Catalog {
   pub readonly latest_spans: List<Span> = [],  // one for each link
   pub readonly earlier_spans: List<EarlierSpan> = [],
 }
+  // Every number stands for something.
+  claim every key, _ in @names {
+    key.genus < @genera.size and key.species < @species.size and key.author < @authors.size
+  }
+  claim every link, _ in @links {
+    Int(link.name) < @names.size and Int(link.target) < @names.size
+  }
+  claim @latest_spans.size == @links.size
+
+pub spec fn Catalog.name(self, id: NameId) -> Name {
+  require Int(id) < @names.size
+
+  key = @names.key_at(Int(id))
+  Name {
+    genus: @genera.key_at(key.genus),
+    species: @species.key_at(key.species),
+    author: @authors.key_at(key.author),
+  }
+}
+
+pub spec fn Catalog.row(self, id: LinkId) -> Row {
+  require Int(id) < @links.size
+
+  link = @links.key_at(Int(id))
+  Row { name: @name(link.name), kind: link.kind, target: @name(link.target) }
+}
+
+// Whether each name and link that had a number before still has that number.
+pub spec fn Catalog.keeps_numbers(self, before: Catalog) -> Bool {
+  before.names.size <= @names.size
+    and before.links.size <= @links.size
+    and every id in NameId(0)..NameId(u32(before.names.size)) { @name(id) == before.name(id) }
+    and every i in 0..before.links.size { @links.key_at(i) == before.links.key_at(i) }
+}
+
+// Two numbers never stand for one name, nor one number for the names of two authors.
+pub proof fn names_are_kept_once(catalog: Catalog, a: NameId, b: NameId) {
+  require Int(a) < catalog.names.size, Int(b) < catalog.names.size
+  claim (a == b) == (catalog.name(a) == catalog.name(b))
+}
+
+pub proof fn rows_are_kept_once(catalog: Catalog, a: LinkId, b: LinkId) {
+  require Int(a) < catalog.links.size, Int(b) < catalog.links.size
+  claim (a == b) == (catalog.row(a) == catalog.row(b))
+
+  (one, other) = (catalog.links.key_at(Int(a)), catalog.links.key_at(Int(b)))
+  names_are_kept_once(catalog, one.name, other.name)
+  names_are_kept_once(catalog, one.target, other.target)
+}
 
 pub fn Catalog.new() -> Catalog { Catalog {} }
 
@@ -31,6 +80,9 @@ pub fn Catalog.link(self, id: LinkId) -> Link { @links.key_at(Int(id)) }
 
 // Records that the edition has this row. Returns none if it had it already.
 pub fn Catalog.add_row(edit self, row: Row, edition: Edition) -> LinkId? {
+  claim if result is some(id) { Int(id) < @links.size and @row(id) == row }
+  claim @keeps_numbers(old self)
+
   link = Link { name: @number_name(row.name), kind: row.kind, target: @number_name(row.target) }
   id = LinkId(u32(@links.position_or_insert(link, ())))
   if Int(id) == @latest_spans.size {
@@ -44,6 +96,12 @@ pub fn Catalog.add_row(edit self, row: Row, edition: Edition) -> LinkId? {
 // Records that a known link holds in the edition. Returns false if that was recorded already.
 pub fn Catalog.renew(edit self, id: LinkId, edition: Edition) -> Bool {
   require Int(id) < @latest_spans.size
+  claim identical(self, Catalog {
+    ..old self,
+    latest_spans: @latest_spans,
+    earlier_spans: @earlier_spans,
+  })
+
   claim result == ((old @latest_spans)[Int(id)].last != edition)
   claim @latest_spans[Int(id)].last == edition
 
@@ -67,6 +125,13 @@ pub fn Catalog.renew(edit self, id: LinkId, edition: Edition) -> Bool {
 }
 
 fn Catalog.number_name(edit self, name: Name) -> NameId {
+  // The number stands for these very words and this very author.
+  claim Int(result) < @names.size and @name(result) == name
+  claim @keeps_numbers(old self)
+  claim identical(@links, old @links),
+    @latest_spans == old @latest_spans,
+    @earlier_spans == old @earlier_spans
+
   key = NameKey {
     genus: u32(@genera.position_or_insert(name.genus, ())),
     species: u32(@species.position_or_insert(name.species, ())),

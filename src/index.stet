@@ -170,6 +170,12 @@ pub fn Index.holds(self, id: LinkId, edition: Edition) -> Bool fails Damaged {
 
 // Returns the names that have these words: one for each author who has used them.
 pub fn Index.names_called(self, genus: [u8], species: [u8]) -> List<NameId> fails Damaged {
+  claim if succeeds {
+    every id in result {
+      @name(id) returns name and name.genus == genus and name.species == species
+    }
+  }
+
   first = @names.by_words.partition_point(id => {
     name = @name(NameId(id))
     (name.genus, name.species) < (genus, species)

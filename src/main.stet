@@ -2,7 +2,7 @@
 import cli
 import io
 import system
-import ./checklist { Year }
+import ./checklist { Name, Year }
 import ./column { Damaged }
 import ./encoder
 import ./index { Index, NotAnIndex }
@@ -91,17 +91,36 @@ fn edition_of(index: Index, year: Year) -> Edition {
 
 // Returns the names that a label may mean: all that have its words, or just its author's.
 fn names_for(index: Index, words: Str, author: Text?) -> List<NameId> {
+  spec parts = checklist.split_words(words)
+  claim if succeeds { not result.is_empty() }
+
+  // With no author, the program doesn't choose one.
+  claim if succeeds and author is none { result == index.names_called(parts.0, parts.1) }
+
+  // With one, it never takes another author's name.
+  claim if succeeds and author is some(wanted) {
+    result is [only]
+      and index.name(only) == Name { genus: parts.0, species: parts.1, author: wanted.bytes }
+  }
+
+  // It only refuses if none of the names that have these words will do.
+  claim if fails Refusal(_) {
+    every id in index.names_called(parts.0, parts.1) {
+      author is some(wanted) and index.name(id).author != wanted.bytes
+    }
+  }
+
   (genus, species) = checklist.split_words(words)
   names = index.names_called(genus, species)
   if names.is_empty() { fail Refusal { message: "no edition has the name {words}" } }
   wanted = author else return names
 
-  authors = names.map(name => index.name(name).author.utf8_lossy())
-  found = authors.find(wanted) else fail Refusal {
-    message: "no edition has {words} by {wanted}, only by {authors.join("; ")}",
+  for name in names {
+    if index.name(name).author == wanted.bytes { return [name] }
   }
 
-  [names[found]]
+  authors = names.map(name => index.name(name).author.utf8_lossy())
+  fail Refusal { message: "no edition has {words} by {wanted}, only by {authors.join("; ")}" }
 }
 
 fn resolve(index: Index, words: Str, year: Year, options: Trace) -> Report {
