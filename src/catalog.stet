@@ -32,6 +32,13 @@ pub type Catalog {
     Int(link.name) < @names.size and Int(link.target) < @names.size
   }
   claim @latest_spans.size == @links.size
+  // No range is empty, and a link's earlier ranges end before its latest, with a gap between.
+  claim every span in @latest_spans { span.first <= span.last }
+  claim every earlier in @earlier_spans {
+    Int(earlier.link) < @latest_spans.size
+      and earlier.span.first <= earlier.span.last
+      and earlier.span.last + 1 < @latest_spans[Int(earlier.link)].first
+  }
 
 pub spec fn Catalog.name(self, id: NameId) -> Name {
   require Int(id) < @names.size
@@ -51,12 +58,34 @@ pub spec fn Catalog.row(self, id: LinkId) -> Row {
   Row { name: @name(link.name), kind: link.kind, target: @name(link.target) }
 }
 
+// Whether the catalog says that the edition has the link.
+pub spec fn Catalog.holds(self, id: LinkId, edition: Edition) -> Bool {
+  Int(id) < @latest_spans.size and @latest_spans[Int(id)].has(edition)
+    or any earlier in @earlier_spans { earlier.link == id and earlier.span.has(edition) }
+}
+
+// Whether nothing has been recorded of any edition after this one.
+pub spec fn Catalog.ends_by(self, edition: Int) -> Bool {
+  every span in @latest_spans { span.last <= edition }
+}
+
+// Whether these links hold in this edition, and all else is as it was, for every link and edition.
+pub spec fn Catalog.only_adds(self, before: Catalog, ids: [LinkId], edition: Edition) -> Bool {
+  every link: LinkId {
+    every at: Edition {
+      @holds(link, at) == (before.holds(link, at) or ids.has(link) and at == edition)
+    }
+  }
+}
+
 // Whether each name and link that had a number before still has that number.
 pub spec fn Catalog.keeps_numbers(self, before: Catalog) -> Bool {
   before.names.size <= @names.size
     and before.links.size <= @links.size
     and every id in NameId(0)..NameId(u32(before.names.size)) { @name(id) == before.name(id) }
-    and every i in 0..before.links.size { @links.key_at(i) == before.links.key_at(i) }
+    and every id in LinkId(0)..LinkId(u32(before.links.size)) {
+      @link(id) == before.link(id) and @row(id) == before.row(id)
+    }
 }
 
 // Two numbers never stand for one name, nor one number for the names of two authors.
@@ -80,8 +109,29 @@ pub fn Catalog.link(self, id: LinkId) -> Link { @links.key_at(Int(id)) }
 
 // Records that the edition has this row. Returns none if it had it already.
 pub fn Catalog.add_row(edit self, row: Row, edition: Edition) -> LinkId? {
-  claim if result is some(id) { Int(id) < @links.size and @row(id) == row }
-  claim @keeps_numbers(old self)
+  proved require @ends_by(edition)
+  claim @ends_by(edition) and @keeps_numbers(old self)
+  claim if result is some(id) {
+    Int(id) < @links.size
+      and @row(id) == row
+      and @only_adds(old self, [id], edition)
+      and not (old self).holds(id, edition)
+  }
+
+  // Only a row that the edition has already is refused.
+  claim if result is none {
+    any id: LinkId { (old self).holds(id, edition) and @row(id) == row }
+  }
+
+  // A row that any edition has had takes no new link, and no new range if the last edition had it.
+  claim every known in LinkId(0)..LinkId(u32(old @links.size)) {
+    if (old self).row(known) == row {
+      @links.size == old @links.size
+        and if edition > 0 and (old self).holds(known, edition - 1) {
+          @earlier_spans == old @earlier_spans
+        }
+    }
+  }
 
   link = Link { name: @number_name(row.name), kind: row.kind, target: @number_name(row.target) }
   id = LinkId(u32(@links.position_or_insert(link, ())))
@@ -96,6 +146,12 @@ pub fn Catalog.add_row(edit self, row: Row, edition: Edition) -> LinkId? {
 // Records that a known link holds in the edition. Returns false if that was recorded already.
 pub fn Catalog.renew(edit self, id: LinkId, edition: Edition) -> Bool {
   require Int(id) < @latest_spans.size
+  proved require @ends_by(edition)
+  claim @ends_by(edition)
+
+  // No other link's ranges change, and a link that comes back keeps those that it had.
+  claim @only_adds(old self, [id], edition)
+  claim result == not (old self).holds(id, edition)
   claim identical(self, Catalog {
     ..old self,
     latest_spans: @latest_spans,

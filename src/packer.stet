@@ -1,7 +1,7 @@
 // Reads successive editions into one catalog.
 import crc
 import ./catalog { Catalog }
-import ./checklist { Mistake, Year }
+import ./checklist { Line, Mistake, Year }
 import ./consistency
 import ./layout { Layout, Rows }
 import ./links { LinkId }
@@ -16,6 +16,28 @@ pub type Packer {
   pub readonly editions: List<Summary> = [],
   previous: Previous = Previous {},
 }
+  claim @catalog.ends_by(@editions.size - 1)
+  claim spells(@catalog, @previous.rows, @previous.text)
+
+// Whether each of these links is written out as just the bytes of its line.
+spec fn spells(catalog: Catalog, rows: Rows, text: [u8]) -> Bool {
+  rows.links.size == rows.lines.size and every i, line in rows.lines {
+    line.end <= text.size
+      and Int(rows.links[i]) < catalog.links.size
+      and catalog.row(rows.links[i]).text() == text[line.start..line.end]
+  }
+}
+
+// Whether these are the text's first lines from `from` on, but for blank lines and comments.
+spec fn are_first_lines(lines: [Line], text: [u8], from: Size) -> Bool {
+  every i, line in lines { checklist.next_line(text, end_of(lines[..i], from)) == line }
+}
+
+spec fn end_of(lines: [Line], from: Size) -> Size { lines.last()?.end else from }
+
+spec fn are_all_lines(lines: [Line], text: [u8], from: Size) -> Bool {
+  are_first_lines(lines, text, from) and checklist.next_line(text, end_of(lines, from)) is none
+}
 
 // The last edition that was read. `row_numbers` has a place for each link.
 data Previous { text: List<u8> = [], rows: Rows = Rows {}, row_numbers: List<u32?> = [] }
@@ -24,13 +46,24 @@ pub fn Packer.new() -> Packer { Packer {} }
 
 // Takes the packer, so that one with half an edition in it can't be used after a failure.
 pub fn Packer.with_edition(take self, take text: List<u8>) -> Packer fails Mistake {
+  // The new edition has a link for each row of the text, which spells that row, and no other link.
+  // Every earlier edition keeps just the links that it had, and they mean what they did.
+  claim if succeeds {
+    rows = result.previous.rows
+    result.editions.size == @editions.size + 1
+      and are_all_lines(rows.lines, text, checklist.read_heading(text).1.end)
+      and spells(result.catalog, rows, text)
+      and result.catalog.only_adds(@catalog, rows.links, Edition(@editions.size))
+      and result.catalog.keeps_numbers(@catalog)
+  }
+
   (year, heading) = checklist.read_heading(text)
   if @editions.last() is some(before) and year <= before.year {
     fail Mistake.at(text, heading.start, :out_of_order)
   }
 
   edition = Edition(@editions.size)
-  rows = @add_rows(text, heading.end, edition)
+  rows = add_rows(edit @catalog, @previous, text, heading.end, edition)
   consistency.check(@catalog, rows.links) catch e {
     fail Mistake.at(text, rows.lines[e.row].start, e.problem)
   }
@@ -44,17 +77,37 @@ pub fn Packer.with_edition(take self, take text: List<u8>) -> Packer fails Mista
 
 // Most rows are as they were in the edition before, and in the same order. So each line is first
 // compared with the row that came next there, and is only parsed and looked up if it differs.
-fn Packer.add_rows(edit self, text: [u8], from: Size, edition: Edition) -> Rows fails Mistake {
+fn add_rows(
+  edit catalog: Catalog,
+  previous: Previous,
+  text: [u8],
+  from: Size,
+  edition: Edition,
+) -> Rows fails Mistake {
+  proved require catalog.ends_by(edition) and spells(catalog, previous.rows, previous.text)
+  claim if succeeds {
+    are_all_lines(result.lines, text, from)
+      and spells(catalog, result, text)
+      and catalog.only_adds(old catalog, result.links, edition)
+      and catalog.keeps_numbers(old catalog)
+      and catalog.ends_by(edition)
+  }
+
   var rows = Rows {}, at = from, expected_row = 0
   while checklist.next_line(text, at) is some(line) {
+    invariant at == end_of(rows.lines, from) and are_first_lines(rows.lines, text, from)
+    invariant spells(catalog, rows, text) and spells(catalog, previous.rows, previous.text)
+    invariant catalog.only_adds(old catalog, rows.links, edition)
+    invariant catalog.keeps_numbers(old catalog) and catalog.ends_by(edition)
+
     bytes = text[line.start..line.end]
-    added: LinkId? = if @previous.link_if_same(expected_row, bytes) is some(known) {
+    added: LinkId? = if previous.link_if_same(expected_row, bytes) is some(known) {
       expected_row += 1
-      if @catalog.renew(known, edition) { known } else { none }
+      if catalog.renew(known, edition) { known } else { none }
     } else {
       row = checklist.parse_row(bytes) catch problem { fail Mistake.at(text, line.start, problem) }
-      found = @catalog.add_row(row, edition)
-      if found is some(id) and @previous.row_of(id) is some(number) { expected_row = number + 1 }
+      found = catalog.add_row(row, edition)
+      if found is some(id) and previous.row_of(id) is some(number) { expected_row = number + 1 }
       found
     }
 
