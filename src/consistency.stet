@@ -3,6 +3,7 @@
 import ./catalog { Catalog }
 import ./checklist { Problem }
 import ./links { Link, LinkId, NameId }
+import ./span { Edition }
 
 // `row` counts from 0.
 pub data Inconsistency { row: Int, problem: Problem }
@@ -11,10 +12,63 @@ pub data Inconsistency { row: Int, problem: Problem }
 // being followed.
 type Standing = unlisted | placed | climbing | rooted
 
+// Whether, in every edition, each link leads to a name that the same edition accepts.
+pub spec fn links_lead_to_accepted(catalog: Catalog) -> Bool {
+  every id: LinkId {
+    every edition: Edition {
+      if catalog.holds(id, edition) { edition_accepts(catalog, edition, catalog.link(id).target) }
+    }
+  }
+}
+
+spec fn edition_accepts(catalog: Catalog, edition: Edition, name: NameId) -> Bool {
+  any id: LinkId {
+    catalog.holds(id, edition) and catalog.link(id).accepts(name)
+  }
+}
+
+spec fn rows_accept(catalog: Catalog, rows: [LinkId], name: NameId) -> Bool {
+  any id in rows {
+    Int(id) < catalog.links.size and catalog.link(id).accepts(name)
+  }
+}
+
+pub proof fn checked_edition_is_added(
+  before: Catalog,
+  after: Catalog,
+  rows: [LinkId],
+  edition: Edition,
+) {
+  require links_lead_to_accepted(before)
+  require after.only_adds(before, rows, edition), after.keeps_numbers(before)
+  require every id in rows {
+    Int(id) < after.links.size and rows_accept(after, rows, after.link(id).target)
+  }
+
+  claim links_lead_to_accepted(after)
+
+  prove every id in rows { after.holds(id, edition) }
+  prove every id: LinkId {
+    every at: Edition {
+      if before.holds(id, at) { after.holds(id, at) and after.link(id) == before.link(id) }
+    }
+  }
+}
+
 pub fn check(catalog: Catalog, rows: [LinkId]) fails Inconsistency {
+  proved require every id in rows { Int(id) < catalog.links.size }
+  claim if succeeds {
+    every id in rows { rows_accept(catalog, rows, catalog.link(id).target) }
+  }
+
   var standings = List.filled(catalog.names.size, Standing.unlisted)
   var parents = List.filled(catalog.names.size, NameId(0))
   for row, id in rows {
+    invariant standings.size == catalog.names.size
+    invariant every name, standing in standings {
+      standing == :unlisted or rows_accept(catalog, rows, NameId(u32(name)))
+    }
+
     link = catalog.link(id)
     if link.kind is not :top | :parent { continue }
     if standings[Int(link.name)] != :unlisted { fail Inconsistency { row, problem: :two_parents } }

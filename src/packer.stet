@@ -18,6 +18,7 @@ pub type Packer {
 }
   claim @catalog.ends_by(@editions.size - 1)
   claim spells(@catalog, @previous.rows, @previous.text)
+  claim consistency.links_lead_to_accepted(@catalog)
 
 // Whether each of these links is written out as just the bytes of its line.
 spec fn spells(catalog: Catalog, rows: Rows, text: [u8]) -> Bool {
@@ -63,11 +64,13 @@ pub fn Packer.with_edition(take self, take text: List<u8>) -> Packer fails Mista
   }
 
   edition = Edition(@editions.size)
+  spec catalog_before = @catalog
   rows = add_rows(edit @catalog, @previous, text, heading.end, edition)
   consistency.check(@catalog, rows.links) catch e {
     fail Mistake.at(text, rows.lines[e.row].start, e.problem)
   }
 
+  proof consistency.checked_edition_is_added(catalog_before, @catalog, rows.links, edition)
   @layout.add_edition(text, heading, rows, edition)
   row_count = u32(rows.links.size)
   @editions.push(Summary { year, row_count, checksum: crc.crc32c(0, text) })
