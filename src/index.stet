@@ -194,11 +194,19 @@ pub fn Index.names_called(self, genus: [u8], species: [u8]) -> List<NameId> fail
 
 // Returns the name's own links in the edition. There are none if the edition doesn't list it.
 pub fn Index.links_from(self, name: NameId, edition: Edition) -> List<Link> fails Damaged {
+  claim if succeeds {
+    every link in result { link.name == name }
+  }
+
   @links_with(@links.by_name, @links.name, name, edition)
 }
 
 // Returns the edition's synonym and partly links that lead to the name.
 pub fn Index.links_to(self, name: NameId, edition: Edition) -> List<Link> fails Damaged {
+  claim if succeeds {
+    every link in result { link.target == name }
+  }
+
   @links_with(@links.by_target, @links.target, name, edition)
 }
 

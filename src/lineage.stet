@@ -14,9 +14,73 @@ import ./span { Edition }
 // Two editions, of which one follows the other.
 pub data Revision { earlier: Edition, later: Edition }
 
+// The claims here and in trace.stet take an edition's links to be those that the index looks up.
+pub spec fn has_link(index: Index, link: Link, edition: Edition) -> Bool {
+  index.links_from(link.name, edition) returns links and links.has(link)
+}
+
+pub spec fn is_accepted(index: Index, name: NameId, edition: Edition) -> Bool {
+  index.links_from(name, edition) returns links and any link in links { link.accepts(name) }
+}
+
+// `pack` refuses an edition of which this isn't true.
+pub spec fn links_lead_to_accepted(index: Index, edition: Edition) -> Bool {
+  every link: Link {
+    if has_link(index, link, edition) { is_accepted(index, link.target, edition) }
+  }
+}
+
+// Whether the name is the species' own in this edition, or a synonym of it.
+pub spec fn stands_for(index: Index, name: NameId, species: NameId, edition: Edition) -> Bool {
+  name == species and is_accepted(index, name, edition)
+    or has_link(index, Link { name, kind: :synonym, target: species }, edition)
+}
+
+spec fn moves_part(index: Index, whole: NameId, part: NameId, edition: Edition) -> Bool {
+  has_link(index, Link { name: whole, kind: :partly, target: part }, edition)
+}
+
+// Whether it's the species' own name or its synonym, and stands for nothing else.
+spec fn belongs_to(index: Index, name: NameId, species: NameId, edition: Edition) -> Bool {
+  (name == species
+      or index.links_to(species, edition) returns links
+        and links.has(Link { name, kind: :synonym, target: species }))
+    and accepted_for(index, name, edition) returns meanings
+    and meanings.size == 1
+}
+
+// Whether a name that belonged to the earlier species stands for the later one.
+spec fn shares_name(index: Index, earlier: NameId, later: NameId, revision: Revision) -> Bool {
+  any name: NameId {
+    belongs_to(index, name, earlier, revision.earlier)
+      and stands_for(index, name, later, revision.later)
+  }
+}
+
+spec fn has_every_part(index: Index, species: Set<NameId>, edition: Edition) -> Bool {
+  every whole in species {
+    every part: NameId {
+      if moves_part(index, whole, part, edition) { species.has(part) }
+    }
+  }
+}
+
+// Whether the species at this position is a part of one before it, so no circle of parts counts.
+spec fn is_part_of_earlier(index: Index, species: Set<NameId>, at: Int, edition: Edition) -> Bool {
+  at < species.size and any before in 0..at {
+    moves_part(index, species.key_at(before), species.key_at(at), edition)
+  }
+}
+
 // Returns the name itself if the edition accepts it, or else the names that it's a synonym of.
 // There are none if the edition doesn't list it.
 pub fn accepted_for(index: Index, name: NameId, edition: Edition) -> List<NameId> fails Damaged {
+  claim if succeeds {
+    every species: NameId {
+      result.has(species) == stands_for(index, name, species, edition)
+    }
+  }
+
   index.links_from(name, edition).filter_map(link => match link.kind {
     :top | :parent => name
     :synonym => link.target
@@ -26,8 +90,34 @@ pub fn accepted_for(index: Index, name: NameId, edition: Edition) -> List<NameId
 
 // Returns the later edition's species that one of the earlier edition's has become.
 pub fn successors(index: Index, species: NameId, revision: Revision) -> Set<NameId> fails Damaged {
+  // No successor is left out.
+  claim if succeeds {
+    has_every_part(index, result, revision.later) and every later: NameId {
+      if shares_name(index, species, later, revision) { result.has(later) }
+    }
+  }
+
+  // Nothing else is put in.
+  claim if succeeds {
+    every at in 0..result.size {
+      shares_name(index, species, result.key_at(at), revision)
+        or is_part_of_earlier(index, result, at, revision.later)
+    }
+  }
+
   var found = Set<NameId>()
-  for name in names_of(index, species, revision.earlier) {
+  names = names_of(index, species, revision.earlier)
+  for done, name in names {
+    invariant every later in found { shares_name(index, species, later, revision) }
+    invariant every each in names[..done] {
+      every later: NameId {
+        if belongs_to(index, each, species, revision.earlier)
+            and stands_for(index, each, later, revision.later) {
+          found.has(later)
+        }
+      }
+    }
+
     if accepted_for(index, name, revision.earlier).size == 1 {
       found.extend(accepted_for(index, name, revision.later))
     }
@@ -56,6 +146,16 @@ pub fn predecessors(index: Index, species: NameId, revision: Revision) -> Set<Na
 // Adds the species that the edition has moved parts of these to.
 pub fn with_parts(index: Index, take species: Set<NameId>, edition: Edition) -> Set<NameId>
     fails Damaged {
+  claim if succeeds {
+    result.has_all(species) and has_every_part(index, result, edition)
+  }
+
+  claim if succeeds {
+    every at in 0..result.size {
+      species.has(result.key_at(at)) or is_part_of_earlier(index, result, at, edition)
+    }
+  }
+
   closure(species, whole => partly_links(index.links_from(whole, edition)).map(link => link.target))
 }
 
@@ -73,6 +173,13 @@ pub fn parents(index: Index, species: NameId, edition: Edition) -> List<NameId> 
 
 // Returns an accepted name and its synonyms.
 fn names_of(index: Index, species: NameId, edition: Edition) -> List<NameId> fails Damaged {
+  claim if succeeds {
+    index.links_to(species, edition) returns links and every name: NameId {
+      result.has(name)
+        == (name == species or links.has(Link { name, kind: :synonym, target: species }))
+    }
+  }
+
   var names: List<NameId> = [species]
   for link in index.links_to(species, edition) {
     if link.kind == :synonym { names.push(link.name) }
@@ -86,8 +193,33 @@ fn partly_links(links: [Link]) -> List<Link> { links.filter(link => link.kind ==
 // Adds every name that can be reached from these by `next`.
 fn closure(take names: Set<NameId>, next: fn(NameId) -> List<NameId> fails Damaged) -> Set<NameId>
     fails Damaged {
+  claim if succeeds {
+    result.has_all(names) and every name in result {
+      next(name) returns found and every each in found { result.has(each) }
+    }
+  }
+
+  claim if succeeds {
+    every at in 0..result.size {
+      names.has(result.key_at(at)) or any before in 0..at {
+        next(result.key_at(before)) returns found and found.has(result.key_at(at))
+      }
+    }
+  }
+
   var done = 0
   while done < names.size {
+    invariant 0 <= done <= names.size and names.has_all(old names)
+    invariant every at in 0..done {
+      next(names.key_at(at)) returns found and every each in found { names.has(each) }
+    }
+
+    invariant every at in 0..names.size {
+      (old names).has(names.key_at(at)) or any before in 0..at {
+        next(names.key_at(before)) returns found and found.has(names.key_at(at))
+      }
+    }
+
     names.extend(next(names.key_at(done)))
     done += 1
   }
