@@ -37,6 +37,11 @@ pub fn resolution(index: Index, labels: [NameId], year: Year, wanted: Edition) -
     every label in labels { trace.follow(index, label, year, wanted).names.size == 1 }
   }
 
+  // A trace's mark always reaches the report, and the report adds none but the one for authors.
+  claim if succeeds and labels is [label] {
+    result.needs_curator == not trace.follow(index, label, year, wanted).doubts.is_empty()
+  }
+
   years = index.years()
   var out = List<u8>(), needs_curator = labels.size > 1
   for number, label in labels {

@@ -44,6 +44,73 @@ pub type Trace {
   // Anything but exactly one name is marked for a curator.
   claim @names.size == 1 or not @doubts.is_empty()
 
+// Whether going from one species to the next, by any choice of successors, can lead from the label
+// in edition `start` to this name. Going back, the choice is among predecessors.
+pub spec fn descends(
+  index: Index,
+  label: NameId,
+  start: Edition,
+  name: NameId,
+  edition: Edition,
+) -> Bool {
+  decreases (Int(edition) - start).abs()
+
+  if edition == start { return lineage.stands_for(index, label, name, start) }
+  any was: NameId {
+    if edition > start {
+      descends(index, label, start, was, edition - 1)
+        and gives_way(index, was, name, Revision { earlier: edition - 1, later: edition }, :forward)
+    } else {
+      descends(index, label, start, was, edition + 1)
+        and gives_way(index, was, name, Revision { earlier: edition, later: edition + 1 }, :back)
+    }
+  }
+}
+
+spec fn gives_way(
+  index: Index,
+  was: NameId,
+  name: NameId,
+  revision: Revision,
+  direction: Direction,
+) -> Bool {
+  match direction {
+    :forward => lineage.successors(index, was, revision) returns found and found.has(name)
+    :back => lineage.predecessors(index, was, revision) returns found and found.has(name)
+  }
+}
+
+// Whether the label has more than one descendant in the edition.
+pub spec fn is_divided(index: Index, label: NameId, start: Edition, edition: Edition) -> Bool {
+  any one: NameId {
+    any other: NameId {
+      one != other
+        and descends(index, label, start, one, edition)
+        and descends(index, label, start, other, edition)
+    }
+  }
+}
+
+// Whether a trace that has come as far as this edition has every descendant, and has been marked if
+// there were several in any edition on the way.
+pub spec fn Trace.is_complete(
+  self,
+  index: Index,
+  label: NameId,
+  start: Edition,
+  edition: Edition,
+) -> Bool {
+  (every name: NameId {
+    if descends(index, label, start, name, edition) { @names.has(name) }
+  })
+    and every passed: Edition {
+      if (start <= passed <= edition or edition <= passed <= start)
+          and is_divided(index, label, start, passed) {
+        not @doubts.is_empty()
+      }
+    }
+}
+
 // Returns the latest edition that had come out by the year.
 pub fn edition_in_force(years: [Year], year: Year) -> Int? {
   claim (result is none) == every each in years { each > year }
@@ -57,25 +124,47 @@ pub fn edition_in_force(years: [Year], year: Year) -> Int? {
 }
 
 pub fn follow(index: Index, label: NameId, year: Year, wanted: Edition) -> Trace fails Damaged {
-  years = index.years()
-  in_force = edition_in_force(years, year)
-  start = nearest_listing(index, label, in_force else 0, years.size)
-  var trace = Trace.start(index, label, start, is_labels_edition: in_force == Int(start))
-  for later in start + 1..=wanted {
-    trace.cross(index, Revision { earlier: later - 1, later }, :forward)
+  // A split gives every successor, and is marked for a curator even if it's undone later.
+  claim if succeeds {
+    result.is_complete(index, label, starting_edition(index, label, year), wanted)
+  }
+
+  start = starting_edition(index, label, year)
+  is_labels_edition = edition_in_force(index.years(), year) == Int(start)
+  var trace = Trace.start(index, label, start, is_labels_edition)
+  for earlier in start..wanted {
+    invariant trace.is_complete(index, label, start, earlier)
+
+    trace.cross(index, Revision { earlier, later: earlier + 1 }, :forward)
   }
 
   for earlier in reverse wanted..start {
+    invariant trace.is_complete(index, label, start, if wanted < start { earlier } else { wanted })
+
     trace.cross(index, Revision { earlier, later: earlier + 1 }, :back)
   }
 
   trace
 }
 
-// Returns the latest edition up to `near` that lists the name, or else the first one after it.
-fn nearest_listing(index: Index, name: NameId, near: Int, count: Size) -> Edition fails Damaged {
+// Returns the latest edition that had come out by the year and lists the name, or else the first
+// that lists it.
+pub fn starting_edition(index: Index, name: NameId, year: Year) -> Edition fails Damaged {
+  // It's the label's own edition whenever that has the name.
+  claim if succeeds
+      and edition_in_force(index.years(), year) is some(own)
+      and Edition.of(own) is some(edition) {
+    result == edition or index.links_from(name, edition).is_empty()
+  }
+
+  years = index.years()
+  near = edition_in_force(years, year) else 0
   var nearest: Edition? = none
-  for number in 0..count {
+  for number in 0..years.size {
+    invariant if number > near and Edition.of(near) is some(own) {
+      index.links_from(name, own) returns links and (links.is_empty() or nearest == own)
+    }
+
     if number > near and nearest is not none { break }
     edition = Edition.of(number) else fail Damaged {}
     if not index.links_from(name, edition).is_empty() { nearest = edition }
@@ -87,6 +176,11 @@ fn nearest_listing(index: Index, name: NameId, near: Int, count: Size) -> Editio
 fn Trace.start(index: Index, label: NameId, edition: Edition, is_labels_edition: Bool) -> Trace
     fails Damaged {
   claim if succeeds and not is_labels_edition { result.doubts.has(:label_unlisted) }
+  claim if succeeds {
+    every name: NameId {
+      result.names.has(name) == lineage.stands_for(index, label, name, edition)
+    }
+  }
 
   accepted = lineage.accepted_for(index, label, edition)
   names = Set.of(accepted)
@@ -110,10 +204,23 @@ type Direction = forward | back
 fn Trace.cross(edit self, index: Index, revision: Revision, direction: Direction) fails Damaged {
   // A mark is never taken off, even if the parts of a split come together again.
   claim @doubts.size >= old @doubts.size
+  claim if succeeds {
+    every was in old @names {
+      every name: NameId {
+        if gives_way(index, was, name, revision, direction) { @names.has(name) }
+      }
+    }
+  }
 
   edition = if direction == :forward { revision.later } else { revision.earlier }
   var reached = Set<NameId>()
   for name in @names {
+    invariant every was in @names {
+      every to: NameId {
+        if not _rest.has(was) and gives_way(index, was, to, revision, direction) { reached.has(to) }
+      }
+    }
+
     names = neighbors(index, name, revision, direction).into_list()
     reached.extend(names)
     if names == [name] { continue }
@@ -123,6 +230,12 @@ fn Trace.cross(edit self, index: Index, revision: Revision, direction: Direction
 
   // An edition may leave a name out, and a later one take it up again.
   for name in @trail {
+    invariant every was in @names {
+      every to: NameId {
+        if gives_way(index, was, to, revision, direction) { reached.has(to) }
+      }
+    }
+
     var names = Set.of(lineage.accepted_for(index, name, edition))
     if direction == :forward { names = lineage.with_parts(index, names, edition) }
     if reached.has_all(names) { continue }
@@ -141,6 +254,12 @@ fn Direction.opposite(self) -> Direction {
 
 fn neighbors(index: Index, name: NameId, revision: Revision, direction: Direction) -> Set<NameId>
     fails Damaged {
+  claim if succeeds {
+    every to: NameId {
+      result.has(to) == gives_way(index, name, to, revision, direction)
+    }
+  }
+
   match direction {
     :forward => lineage.successors(index, name, revision)
     :back => lineage.predecessors(index, name, revision)
