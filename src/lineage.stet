@@ -30,6 +30,13 @@ pub spec fn links_lead_to_accepted(index: Index, edition: Edition) -> Bool {
   }
 }
 
+// Whether the edition accepts each of these names, provided that it's one that `pack` would take.
+pub spec fn are_accepted(index: Index, names: Set<NameId>, edition: Edition) -> Bool {
+  if links_lead_to_accepted(index, edition) {
+    every name in names { is_accepted(index, name, edition) }
+  }
+}
+
 // Whether the name is the species' own in this edition, or a synonym of it.
 pub spec fn stands_for(index: Index, name: NameId, species: NameId, edition: Edition) -> Bool {
   name == species and is_accepted(index, name, edition)
@@ -105,6 +112,8 @@ pub fn successors(index: Index, species: NameId, revision: Revision) -> Set<Name
     }
   }
 
+  claim if succeeds { are_accepted(index, result, revision.later) }
+
   var found = Set<NameId>()
   names = names_of(index, species, revision.earlier)
   for done, name in names {
@@ -129,6 +138,8 @@ pub fn successors(index: Index, species: NameId, revision: Revision) -> Set<Name
 // The inverse of `successors`.
 pub fn predecessors(index: Index, species: NameId, revision: Revision) -> Set<NameId>
     fails Damaged {
+  claim if succeeds { are_accepted(index, result, revision.earlier) }
+
   wholes = closure(Set.of([species]), part => {
     partly_links(index.links_to(part, revision.later)).map(link => link.name)
   })
@@ -154,6 +165,10 @@ pub fn with_parts(index: Index, take species: Set<NameId>, edition: Edition) -> 
     every at in 0..result.size {
       species.has(result.key_at(at)) or is_part_of_earlier(index, result, at, edition)
     }
+  }
+
+  claim if succeeds and are_accepted(index, species, edition) {
+    are_accepted(index, result, edition)
   }
 
   closure(species, whole => partly_links(index.links_from(whole, edition)).map(link => link.target))

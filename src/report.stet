@@ -32,9 +32,12 @@ pub fn resolution(index: Index, labels: [NameId], year: Year, wanted: Edition) -
   // The program never chooses between two authors.
   claim if succeeds and labels.size > 1 { result.needs_curator }
 
-  // A report that isn't marked has exactly one name in it.
+  // A report that isn't marked has exactly one name in it, which the edition accepts.
   claim if succeeds and not result.needs_curator {
-    every label in labels { trace.follow(index, label, year, wanted).names.size == 1 }
+    every label in labels {
+      names = trace.follow(index, label, year, wanted).names
+      names.size == 1 and lineage.are_accepted(index, names, wanted)
+    }
   }
 
   // A trace's mark always reaches the report, and the report adds none but the one for authors.

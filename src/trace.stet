@@ -129,17 +129,25 @@ pub fn follow(index: Index, label: NameId, year: Year, wanted: Edition) -> Trace
     result.is_complete(index, label, starting_edition(index, label, year), wanted)
   }
 
+  claim if succeeds { lineage.are_accepted(index, result.names, wanted) }
+
   start = starting_edition(index, label, year)
   is_labels_edition = edition_in_force(index.years(), year) == Int(start)
   var trace = Trace.start(index, label, start, is_labels_edition)
   for earlier in start..wanted {
     invariant trace.is_complete(index, label, start, earlier)
+    invariant lineage.are_accepted(index, trace.names, earlier)
 
     trace.cross(index, Revision { earlier, later: earlier + 1 }, :forward)
   }
 
   for earlier in reverse wanted..start {
     invariant trace.is_complete(index, label, start, if wanted < start { earlier } else { wanted })
+    invariant lineage.are_accepted(
+      index,
+      trace.names,
+      if wanted < start { earlier } else { wanted },
+    )
 
     trace.cross(index, Revision { earlier, later: earlier + 1 }, :back)
   }
@@ -212,9 +220,14 @@ fn Trace.cross(edit self, index: Index, revision: Revision, direction: Direction
     }
   }
 
-  edition = if direction == :forward { revision.later } else { revision.earlier }
+  claim if succeeds {
+    lineage.are_accepted(index, @names, direction.end_of(revision))
+  }
+
+  edition = direction.end_of(revision)
   var reached = Set<NameId>()
   for name in @names {
+    invariant lineage.are_accepted(index, reached, edition)
     invariant every was in @names {
       every to: NameId {
         if not _rest.has(was) and gives_way(index, was, to, revision, direction) { reached.has(to) }
@@ -230,14 +243,14 @@ fn Trace.cross(edit self, index: Index, revision: Revision, direction: Direction
 
   // An edition may leave a name out, and a later one take it up again.
   for name in @trail {
+    invariant lineage.are_accepted(index, reached, edition)
     invariant every was in @names {
       every to: NameId {
         if gives_way(index, was, to, revision, direction) { reached.has(to) }
       }
     }
 
-    var names = Set.of(lineage.accepted_for(index, name, edition))
-    if direction == :forward { names = lineage.with_parts(index, names, edition) }
+    names = listed_as(index, name, edition, direction)
     if reached.has_all(names) { continue }
     reached.add_all(names)
     @steps.push(Step { edition, name, change: :relisted, names: names.into_list() })
@@ -246,6 +259,11 @@ fn Trace.cross(edit self, index: Index, revision: Revision, direction: Direction
   if doubt_about(@names.size, reached.size, edition) is some(doubt) { @doubts.push(doubt) }
   @trail.add_all(reached)
   @names = reached
+}
+
+// Returns the edition that's reached.
+fn Direction.end_of(self, revision: Revision) -> Edition {
+  if self == :forward { revision.later } else { revision.earlier }
 }
 
 fn Direction.opposite(self) -> Direction {
@@ -264,6 +282,15 @@ fn neighbors(index: Index, name: NameId, revision: Revision, direction: Directio
     :forward => lineage.successors(index, name, revision)
     :back => lineage.predecessors(index, name, revision)
   }
+}
+
+// Returns the species that a name stands for in the edition, and going forward, their parts too.
+fn listed_as(index: Index, name: NameId, edition: Edition, direction: Direction) -> Set<NameId>
+    fails Damaged {
+  claim if succeeds { lineage.are_accepted(index, result, edition) }
+
+  names = Set.of(lineage.accepted_for(index, name, edition))
+  if direction == :forward { lineage.with_parts(index, names, edition) } else { names }
 }
 
 // `count` is how many names a species gives way to. `is_shared` is whether another species gives
