@@ -1,11 +1,12 @@
 // The wording of what the commands print.
 import ./checklist { Year }
 import ./column { Damaged }
+import ./crossing { Change }
 import ./index { Index }
 import ./lineage
 import ./links { NameId }
 import ./span { Edition }
-import ./trace { Change, Doubt, Trace }
+import ./trace { Doubt, Trace }
 
 pub data Report { text: List<u8>, needs_curator: Bool = false }
 

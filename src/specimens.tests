@@ -1,11 +1,12 @@
 // Checks a trace against the truth. Five populations are sorted into species again and again, each
 // edition records what changed, and a specimen from each population is labeled and traced.
 import ./checklist { Year }
+import ./crossing { Step }
 import ./index { Index }
 import ./links { NameId }
 import ./samples { edition, id_of, index_file, short_form }
 import ./span { Edition }
-import ./trace { Step }
+import ./trace
 
 const population_count = 5
 

@@ -3,30 +3,11 @@ must not panic
 
 import ./checklist { Year }
 import ./column { Damaged }
+import ./crossing { Change, Direction, Step, change_of, gives_way, listed_as, neighbors }
 import ./index { Index }
 import ./lineage { Revision }
 import ./links { NameId }
 import ./span { Edition }
-
-pub type Change =
-  // in the edition that the trace starts from
-  | accepted
-  | synonym
-  // going forward
-  | renamed
-  | merged
-  | split
-  | dropped
-  // going back
-  | renamed_from
-  | split_from
-  | merged_from
-  | not_yet_listed
-  // a name from earlier in the trace leads somewhere new
-  | relisted
-
-// On reaching `edition`, `name` gave way to `names`.
-pub data Step { edition: Edition, name: NameId, change: Change, names: List<NameId> }
 
 // Why a curator has to look at the specimen.
 pub type Doubt =
@@ -64,19 +45,6 @@ pub spec fn descends(
       descends(index, label, start, was, edition + 1)
         and gives_way(index, was, name, Revision { earlier: edition, later: edition + 1 }, :back)
     }
-  }
-}
-
-spec fn gives_way(
-  index: Index,
-  was: NameId,
-  name: NameId,
-  revision: Revision,
-  direction: Direction,
-) -> Bool {
-  match direction {
-    :forward => lineage.successors(index, was, revision) returns found and found.has(name)
-    :back => lineage.predecessors(index, was, revision) returns found and found.has(name)
   }
 }
 
@@ -206,8 +174,6 @@ fn doubt_about(before: Size, now: Size, edition: Edition) -> Doubt? {
   none
 }
 
-type Direction = forward | back
-
 // Moves the trace to the neighboring edition.
 fn Trace.cross(edit self, index: Index, revision: Revision, direction: Direction) fails Damaged {
   // A mark is never taken off, even if the parts of a split come together again.
@@ -259,49 +225,4 @@ fn Trace.cross(edit self, index: Index, revision: Revision, direction: Direction
   if doubt_about(@names.size, reached.size, edition) is some(doubt) { @doubts.push(doubt) }
   @trail.add_all(reached)
   @names = reached
-}
-
-// Returns the edition that's reached.
-fn Direction.end_of(self, revision: Revision) -> Edition {
-  if self == :forward { revision.later } else { revision.earlier }
-}
-
-fn Direction.opposite(self) -> Direction {
-  if self == :forward { :back } else { :forward }
-}
-
-fn neighbors(index: Index, name: NameId, revision: Revision, direction: Direction) -> Set<NameId>
-    fails Damaged {
-  claim if succeeds {
-    every to: NameId {
-      result.has(to) == gives_way(index, name, to, revision, direction)
-    }
-  }
-
-  match direction {
-    :forward => lineage.successors(index, name, revision)
-    :back => lineage.predecessors(index, name, revision)
-  }
-}
-
-// Returns the species that a name stands for in the edition, and going forward, their parts too.
-fn listed_as(index: Index, name: NameId, edition: Edition, direction: Direction) -> Set<NameId>
-    fails Damaged {
-  claim if succeeds { lineage.are_accepted(index, result, edition) }
-
-  names = Set.of(lineage.accepted_for(index, name, edition))
-  if direction == :forward { lineage.with_parts(index, names, edition) } else { names }
-}
-
-// `count` is how many names a species gives way to. `is_shared` is whether another species gives
-// way to the same one.
-table change_of(direction: Direction, count: Size, is_shared: Bool) -> Change {
-  :forward | 0 | _     => :dropped
-  :forward | 1 | false => :renamed
-  :forward | 1 | true  => :merged
-  :forward | _ | _     => :split
-  :back    | 0 | _     => :not_yet_listed
-  :back    | 1 | false => :renamed_from
-  :back    | 1 | true  => :split_from
-  :back    | _ | _     => :merged_from
 }
