@@ -27,6 +27,46 @@ pub type Change =
 // On reaching `edition`, `name` gave way to `names`.
 pub data Step { edition: Edition, name: NameId, change: Change, names: List<NameId> }
 
+// Whether the step's word and its names say what the index does.
+pub spec fn Step.is_true(self, index: Index) -> Bool {
+  match @change {
+    :accepted => @names == [@name] and @lists_meanings(index)
+    :synonym => @names != [@name] and @lists_meanings(index)
+    :renamed => @lists_neighbors(index, :forward) and @is_one_other(index, :forward, false)
+    :merged => @lists_neighbors(index, :forward) and @is_one_other(index, :forward, true)
+    :split => @lists_neighbors(index, :forward) and @names.size > 1
+    :dropped => @lists_neighbors(index, :forward) and @names.is_empty()
+    :renamed_from => @lists_neighbors(index, :back) and @is_one_other(index, :back, false)
+    :split_from => @lists_neighbors(index, :back) and @is_one_other(index, :back, true)
+    :merged_from => @lists_neighbors(index, :back) and @names.size > 1
+    :not_yet_listed => @lists_neighbors(index, :back) and @names.is_empty()
+    :relisted => any direction: Direction {
+      listed_as(index, @name, @edition, direction) returns found and @names == found.keys()
+    }
+  }
+}
+
+spec fn Step.lists_meanings(self, index: Index) -> Bool {
+  every name: NameId {
+    @names.has(name) == lineage.stands_for(index, @name, name, @edition)
+  }
+}
+
+spec fn Step.lists_neighbors(self, index: Index, direction: Direction) -> Bool {
+  direction.revision_into(@edition) is some(revision)
+    and neighbors(index, @name, revision, direction) returns found
+    and @names == found.keys()
+}
+
+// `is_shared` is whether that one name is tied to several species in the edition that was left.
+spec fn Step.is_one_other(self, index: Index, direction: Direction, is_shared: Bool) -> Bool {
+  @names is [only]
+    and only != @name
+    and direction.revision_into(@edition) is some(revision)
+    and neighbors(index, only, revision, direction.opposite()) returns tied
+    and (tied.size > 1) == is_shared
+}
+
 pub type Direction = forward | back
 
 // Returns the edition that's reached.
@@ -34,7 +74,14 @@ pub fn Direction.end_of(self, revision: Revision) -> Edition {
   if self == :forward { revision.later } else { revision.earlier }
 }
 
-pub fn Direction.opposite(self) -> Direction {
+pub spec fn Direction.revision_into(self, edition: Edition) -> Revision? {
+  match self {
+    :forward => Revision { earlier: try Edition.of(edition - 1), later: edition }
+    :back => Revision { earlier: edition, later: try Edition.of(edition + 1) }
+  }
+}
+
+fn Direction.opposite(self) -> Direction {
   if self == :forward { :back } else { :forward }
 }
 
@@ -51,12 +98,8 @@ pub spec fn gives_way(
   }
 }
 
-pub fn neighbors(
-  index: Index,
-  name: NameId,
-  revision: Revision,
-  direction: Direction,
-) -> Set<NameId> fails Damaged {
+fn neighbors(index: Index, name: NameId, revision: Revision, direction: Direction) -> Set<NameId>
+    fails Damaged {
   claim if succeeds {
     every to: NameId {
       result.has(to) == gives_way(index, name, to, revision, direction)
@@ -67,6 +110,28 @@ pub fn neighbors(
     :forward => lineage.successors(index, name, revision)
     :back => lineage.predecessors(index, name, revision)
   }
+}
+
+// Returns what becomes of a species, or none if it carries on unchanged.
+pub fn step_for(index: Index, name: NameId, revision: Revision, direction: Direction) -> Step?
+    fails Damaged {
+  proved require revision.later == revision.earlier + 1
+  claim if succeeds {
+    every to: NameId {
+      gives_way(index, name, to, revision, direction)
+        == if result is some(step) { step.names.has(to) } else { to == name }
+    }
+  }
+
+  claim if succeeds and result is some(step) {
+    step.name == name and step.edition == direction.end_of(revision) and step.is_true(index)
+  }
+
+  names = neighbors(index, name, revision, direction).into_list()
+  if names == [name] { return none }
+  is_shared = names is [only] and neighbors(index, only, revision, direction.opposite()).size > 1
+  change = change_of(direction, names.size, is_shared)
+  Step { edition: direction.end_of(revision), name, change, names }
 }
 
 // Returns the species that a name stands for in the edition, and going forward, their parts too.
@@ -80,7 +145,7 @@ pub fn listed_as(index: Index, name: NameId, edition: Edition, direction: Direct
 
 // `count` is how many names a species gives way to. `is_shared` is whether another species gives
 // way to the same one.
-pub table change_of(direction: Direction, count: Size, is_shared: Bool) -> Change {
+table change_of(direction: Direction, count: Size, is_shared: Bool) -> Change {
   :forward | 0 | _     => :dropped
   :forward | 1 | false => :renamed
   :forward | 1 | true  => :merged

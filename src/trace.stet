@@ -3,7 +3,7 @@ must not panic
 
 import ./checklist { Year }
 import ./column { Damaged }
-import ./crossing { Change, Direction, Step, change_of, gives_way, listed_as, neighbors }
+import ./crossing { Change, Direction, Step, gives_way }
 import ./index { Index }
 import ./lineage { Revision }
 import ./links { NameId }
@@ -79,6 +79,10 @@ pub spec fn Trace.is_complete(
     }
 }
 
+pub spec fn Trace.has_true_steps(self, index: Index) -> Bool {
+  every step in @steps { step.is_true(index) }
+}
+
 // Returns the latest edition that had come out by the year.
 pub fn edition_in_force(years: [Year], year: Year) -> Int? {
   claim (result is none) == every each in years { each > year }
@@ -98,11 +102,13 @@ pub fn follow(index: Index, label: NameId, year: Year, wanted: Edition) -> Trace
   }
 
   claim if succeeds { lineage.are_accepted(index, result.names, wanted) }
+  claim if succeeds { result.has_true_steps(index) }
 
   start = starting_edition(index, label, year)
   is_labels_edition = edition_in_force(index.years(), year) == Int(start)
   var trace = Trace.start(index, label, start, is_labels_edition)
   for earlier in start..wanted {
+    invariant trace.has_true_steps(index)
     invariant trace.is_complete(index, label, start, earlier)
     invariant lineage.are_accepted(index, trace.names, earlier)
 
@@ -110,6 +116,7 @@ pub fn follow(index: Index, label: NameId, year: Year, wanted: Edition) -> Trace
   }
 
   for earlier in reverse wanted..start {
+    invariant trace.has_true_steps(index)
     invariant trace.is_complete(index, label, start, if wanted < start { earlier } else { wanted })
     invariant lineage.are_accepted(
       index,
@@ -152,6 +159,7 @@ pub fn starting_edition(index: Index, name: NameId, year: Year) -> Edition fails
 fn Trace.start(index: Index, label: NameId, edition: Edition, is_labels_edition: Bool) -> Trace
     fails Damaged {
   claim if succeeds and not is_labels_edition { result.doubts.has(:label_unlisted) }
+  claim if succeeds { result.has_true_steps(index) }
   claim if succeeds {
     every name: NameId {
       result.names.has(name) == lineage.stands_for(index, label, name, edition)
@@ -176,6 +184,9 @@ fn doubt_about(before: Size, now: Size, edition: Edition) -> Doubt? {
 
 // Moves the trace to the neighboring edition.
 fn Trace.cross(edit self, index: Index, revision: Revision, direction: Direction) fails Damaged {
+  proved require revision.later == revision.earlier + 1
+  claim if succeeds and (old self).has_true_steps(index) { @has_true_steps(index) }
+
   // A mark is never taken off, even if the parts of a split come together again.
   claim @doubts.size >= old @doubts.size
   claim if succeeds {
@@ -194,29 +205,38 @@ fn Trace.cross(edit self, index: Index, revision: Revision, direction: Direction
   var reached = Set<NameId>()
   for name in @names {
     invariant lineage.are_accepted(index, reached, edition)
+    invariant if (old self).has_true_steps(index) {
+      every step in @steps { step.is_true(index) }
+    }
+
     invariant every was in @names {
       every to: NameId {
         if not _rest.has(was) and gives_way(index, was, to, revision, direction) { reached.has(to) }
       }
     }
 
-    names = neighbors(index, name, revision, direction).into_list()
-    reached.extend(names)
-    if names == [name] { continue }
-    is_shared = names is [only] and neighbors(index, only, revision, direction.opposite()).size > 1
-    @steps.push(Step { edition, name, change: change_of(direction, names.size, is_shared), names })
+    if crossing.step_for(index, name, revision, direction) is some(step) {
+      reached.extend(step.names)
+      @steps.push(step)
+    } else {
+      reached.add(name)
+    }
   }
 
   // An edition may leave a name out, and a later one take it up again.
   for name in @trail {
     invariant lineage.are_accepted(index, reached, edition)
+    invariant if (old self).has_true_steps(index) {
+      every step in @steps { step.is_true(index) }
+    }
+
     invariant every was in @names {
       every to: NameId {
         if gives_way(index, was, to, revision, direction) { reached.has(to) }
       }
     }
 
-    names = listed_as(index, name, edition, direction)
+    names = crossing.listed_as(index, name, edition, direction)
     if reached.has_all(names) { continue }
     reached.add_all(names)
     @steps.push(Step { edition, name, change: :relisted, names: names.into_list() })
