@@ -24,6 +24,21 @@ pub type Trace {
 }
   // Anything but exactly one name is marked for a curator.
   claim @names.size == 1 or not @doubts.is_empty()
+  // The steps join up. Each is about the first step's name, or one that an earlier step led to, and
+  // some step leads to each name that fits.
+  claim not @steps.is_empty() and are_joined(@steps)
+  claim every name in @names { lead_to(@steps, name) }
+  claim every name in @trail { name == @steps[0].name or lead_to(@steps, name) }
+
+spec fn lead_to(steps: [Step], name: NameId) -> Bool {
+  any step in steps { step.names.has(name) }
+}
+
+spec fn are_joined(steps: [Step]) -> Bool {
+  every at, step in steps {
+    step.name == steps[0].name or any before in 0..at { steps[before].names.has(step.name) }
+  }
+}
 
 // Whether going from one species to the next, by any choice of successors, can lead from the label
 // in edition `start` to this name. Going back, the choice is among predecessors.
@@ -102,13 +117,15 @@ pub fn follow(index: Index, label: NameId, year: Year, wanted: Edition) -> Trace
   }
 
   claim if succeeds { lineage.are_accepted(index, result.names, wanted) }
-  claim if succeeds { result.has_true_steps(index) }
+  claim if succeeds {
+    result.has_true_steps(index) and result.steps[0].name == label
+  }
 
   start = starting_edition(index, label, year)
   is_labels_edition = edition_in_force(index.years(), year) == Int(start)
   var trace = Trace.start(index, label, start, is_labels_edition)
   for earlier in start..wanted {
-    invariant trace.has_true_steps(index)
+    invariant trace.has_true_steps(index) and trace.steps[0].name == label
     invariant trace.is_complete(index, label, start, earlier)
     invariant lineage.are_accepted(index, trace.names, earlier)
 
@@ -116,7 +133,7 @@ pub fn follow(index: Index, label: NameId, year: Year, wanted: Edition) -> Trace
   }
 
   for earlier in reverse wanted..start {
-    invariant trace.has_true_steps(index)
+    invariant trace.has_true_steps(index) and trace.steps[0].name == label
     invariant trace.is_complete(index, label, start, if wanted < start { earlier } else { wanted })
     invariant lineage.are_accepted(
       index,
@@ -159,7 +176,11 @@ pub fn starting_edition(index: Index, name: NameId, year: Year) -> Edition fails
 fn Trace.start(index: Index, label: NameId, edition: Edition, is_labels_edition: Bool) -> Trace
     fails Damaged {
   claim if succeeds and not is_labels_edition { result.doubts.has(:label_unlisted) }
-  claim if succeeds { result.has_true_steps(index) }
+  claim if succeeds {
+    result.has_true_steps(index) and result.steps[0].name == label
+  }
+
+  claim if succeeds and is_labels_edition and result.names.size == 1 { result.doubts.is_empty() }
   claim if succeeds {
     every name: NameId {
       result.names.has(name) == lineage.stands_for(index, label, name, edition)
@@ -187,6 +208,19 @@ fn Trace.cross(edit self, index: Index, revision: Revision, direction: Direction
   proved require revision.later == revision.earlier + 1
   claim if succeeds and (old self).has_true_steps(index) { @has_true_steps(index) }
 
+  claim (old @steps).is_prefix_of(@steps)
+
+  // A name only fits if one of the new steps leads to it, or it fitted before and carries on.
+  claim if succeeds {
+    every name in @names {
+      lead_to(@steps[old @steps.size..], name)
+        or (old @names).has(name) and gives_way(index, name, name, revision, direction)
+    }
+  }
+
+  // An edition in which one name fits adds no mark.
+  claim if succeeds and @names.size == 1 { @doubts == old @doubts }
+
   // A mark is never taken off, even if the parts of a split come together again.
   claim @doubts.size >= old @doubts.size
   claim if succeeds {
@@ -204,6 +238,12 @@ fn Trace.cross(edit self, index: Index, revision: Revision, direction: Direction
   edition = direction.end_of(revision)
   var reached = Set<NameId>()
   for name in @names {
+    invariant (old @steps).is_prefix_of(@steps) and are_joined(@steps)
+    invariant every to in reached {
+      lead_to(@steps[old @steps.size..], to)
+        or @names.has(to) and gives_way(index, to, to, revision, direction)
+    }
+
     invariant lineage.are_accepted(index, reached, edition)
     invariant if (old self).has_true_steps(index) {
       every step in @steps { step.is_true(index) }
@@ -225,6 +265,12 @@ fn Trace.cross(edit self, index: Index, revision: Revision, direction: Direction
 
   // An edition may leave a name out, and a later one take it up again.
   for name in @trail {
+    invariant (old @steps).is_prefix_of(@steps) and are_joined(@steps)
+    invariant every to in reached {
+      lead_to(@steps[old @steps.size..], to)
+        or @names.has(to) and gives_way(index, to, to, revision, direction)
+    }
+
     invariant lineage.are_accepted(index, reached, edition)
     invariant if (old self).has_true_steps(index) {
       every step in @steps { step.is_true(index) }
