@@ -138,6 +138,15 @@ pub fn step_for(index: Index, name: NameId, revision: Revision, direction: Direc
 pub fn listed_as(index: Index, name: NameId, edition: Edition, direction: Direction) -> Set<NameId>
     fails Damaged {
   claim if succeeds { lineage.are_accepted(index, result, edition) }
+  claim if succeeds { lineage.has_meanings(index, result, name, edition) }
+
+  // It adds nothing to those but their parts.
+  claim if succeeds {
+    every at in 0..result.size {
+      lineage.stands_for(index, name, result.key_at(at), edition)
+        or direction == :forward and lineage.is_part_of_earlier(index, result, at, edition)
+    }
+  }
 
   names = Set.of(lineage.accepted_for(index, name, edition))
   if direction == :forward { lineage.with_parts(index, names, edition) } else { names }

@@ -43,6 +43,12 @@ pub spec fn stands_for(index: Index, name: NameId, species: NameId, edition: Edi
     or has_link(index, Link { name, kind: :synonym, target: species }, edition)
 }
 
+pub spec fn has_meanings(index: Index, names: Set<NameId>, name: NameId, edition: Edition) -> Bool {
+  every species: NameId {
+    if stands_for(index, name, species, edition) { names.has(species) }
+  }
+}
+
 spec fn moves_part(index: Index, whole: NameId, part: NameId, edition: Edition) -> Bool {
   has_link(index, Link { name: whole, kind: :partly, target: part }, edition)
 }
@@ -73,7 +79,12 @@ spec fn has_every_part(index: Index, species: Set<NameId>, edition: Edition) -> 
 }
 
 // Whether the species at this position is a part of one before it, so no circle of parts counts.
-spec fn is_part_of_earlier(index: Index, species: Set<NameId>, at: Int, edition: Edition) -> Bool {
+pub spec fn is_part_of_earlier(
+  index: Index,
+  species: Set<NameId>,
+  at: Int,
+  edition: Edition,
+) -> Bool {
   at < species.size and any before in 0..at {
     moves_part(index, species.key_at(before), species.key_at(at), edition)
   }

@@ -29,6 +29,7 @@ pub type Trace {
   claim not @steps.is_empty() and are_joined(@steps)
   claim every name in @names { lead_to(@steps, name) }
   claim every name in @trail { name == @steps[0].name or lead_to(@steps, name) }
+  claim @trail.has(@steps[0].name)
 
 spec fn lead_to(steps: [Step], name: NameId) -> Bool {
   any step in steps { step.names.has(name) }
@@ -116,6 +117,8 @@ pub fn follow(index: Index, label: NameId, year: Year, wanted: Edition) -> Trace
     result.is_complete(index, label, starting_edition(index, label, year), wanted)
   }
 
+  // Whatever came between, nothing is missed that the wanted edition itself lists the label as.
+  claim if succeeds { lineage.has_meanings(index, result.names, label, wanted) }
   claim if succeeds { lineage.are_accepted(index, result.names, wanted) }
   claim if succeeds {
     result.has_true_steps(index) and result.steps[0].name == label
@@ -124,24 +127,21 @@ pub fn follow(index: Index, label: NameId, year: Year, wanted: Edition) -> Trace
   start = starting_edition(index, label, year)
   is_labels_edition = edition_in_force(index.years(), year) == Int(start)
   var trace = Trace.start(index, label, start, is_labels_edition)
-  for earlier in start..wanted {
+  var at = start
+  while at != wanted {
+    invariant start <= at <= wanted or wanted <= at <= start
     invariant trace.has_true_steps(index) and trace.steps[0].name == label
-    invariant trace.is_complete(index, label, start, earlier)
-    invariant lineage.are_accepted(index, trace.names, earlier)
+    invariant trace.is_complete(index, label, start, at)
+    invariant lineage.are_accepted(index, trace.names, at)
+    invariant lineage.has_meanings(index, trace.names, label, at)
 
-    trace.cross(index, Revision { earlier, later: earlier + 1 }, :forward)
-  }
-
-  for earlier in reverse wanted..start {
-    invariant trace.has_true_steps(index) and trace.steps[0].name == label
-    invariant trace.is_complete(index, label, start, if wanted < start { earlier } else { wanted })
-    invariant lineage.are_accepted(
-      index,
-      trace.names,
-      if wanted < start { earlier } else { wanted },
-    )
-
-    trace.cross(index, Revision { earlier, later: earlier + 1 }, :back)
+    if at < wanted {
+      trace.cross(index, Revision { earlier: at, later: at + 1 }, :forward)
+      at += 1
+    } else {
+      trace.cross(index, Revision { earlier: at - 1, later: at }, :back)
+      at -= 1
+    }
   }
 
   trace
@@ -233,6 +233,7 @@ fn Trace.cross(edit self, index: Index, revision: Revision, direction: Direction
 
   claim if succeeds {
     lineage.are_accepted(index, @names, direction.end_of(revision))
+      and lineage.has_meanings(index, @names, @steps[0].name, direction.end_of(revision))
   }
 
   edition = direction.end_of(revision)
@@ -265,6 +266,8 @@ fn Trace.cross(edit self, index: Index, revision: Revision, direction: Direction
 
   // An edition may leave a name out, and a later one take it up again.
   for name in @trail {
+    invariant _rest.has(@steps[0].name)
+      or lineage.has_meanings(index, reached, @steps[0].name, edition)
     invariant (old @steps).is_prefix_of(@steps) and are_joined(@steps)
     invariant every to in reached {
       lead_to(@steps[old @steps.size..], to)
