@@ -29,6 +29,19 @@ pub spec fn Column.holds(self, values: [u32]) -> Bool {
   @size == values.size and every i in 0..values.size { @value(i) == values[i] }
 }
 
+pub spec fn Column.is_sorted(self) -> Bool {
+  every later in 0..@size {
+    every at in 0..later { @value(at) <= @value(later) }
+  }
+}
+
+// Whether this column lists positions in `key` in the order of their values there.
+pub spec fn Column.is_sorted_by(self, key: Column) -> Bool {
+  every later in 0..@size {
+    every at in 0..later { key.value(@value(at)) <= key.value(@value(later)) }
+  }
+}
+
 // Whether the bytes are just a column of these numbers.
 pub spec fn is_column_of(bytes: [u8], values: [u32]) -> Bool {
   if bytes.size < header_size { return false }
@@ -174,8 +187,18 @@ pub inline fn Column.get(self, position: Int) -> u32 fails Damaged {
 
 // Returns the first position whose value isn't `is_before`. Those that are have to come first.
 pub fn Column.partition_point(self, is_before: fn(u32) -> Bool fails Damaged) -> Int fails Damaged {
+  claim if succeeds {
+    0 <= result <= @size
+      and (result == 0 or is_before(@get(result - 1)))
+      and (result == @size or not is_before(@get(result)))
+  }
+
   var low = 0, high = Int(@size)
   while low < high {
+    invariant 0 <= low <= high <= @size
+    invariant low == 0 or is_before(@get(low - 1)) returns true
+    invariant high == @size or is_before(@get(high)) returns false
+
     middle = low + (high - low) / 2
     if is_before(@get(middle)) { low = middle + 1 } else { high = middle }
   }

@@ -104,8 +104,27 @@ fn ranks(words: Words) -> List<u32> {
 
 // Returns the numbers below `count` that have a key, in the order of their keys.
 fn ordered_by(count: Size, key: fn(Int) -> Int?) -> List<u32> {
+  claim every number in 0..count {
+    if key(number) is not none {
+      any each in result { each == number }
+    }
+  }
+
+  claim every later in 0..result.size {
+    every at in 0..later {
+      key(result[at]) is some(a) and key(result[later]) is some(b) and a <= b
+    }
+  }
+
   var keyed = List<(Int, u32)>()
   for number in 0..count {
+    invariant every pair in keyed { key(pair.1) == pair.0 }
+    invariant every done in 0..number {
+      if key(done) is not none {
+        any pair in keyed { pair.1 == done }
+      }
+    }
+
     if key(number) is some(found) { keyed.push((found, u32(number))) }
   }
 

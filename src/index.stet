@@ -158,6 +158,18 @@ pub fn Index.span_at(self, spans: Column, position: Int) -> Span fails Damaged {
 }
 
 pub fn Index.holds(self, id: LinkId, edition: Edition) -> Bool fails Damaged {
+  // If the earlier ranges are in order, none is missed.
+  claim if succeeds and @earlier.link.is_sorted() {
+    current = @span_at(@links.span, Int(id))
+    result
+      == (current.has(edition)
+        or edition < current.first and any at in 0..@earlier.link.size {
+          @earlier.link.value(at) == Int(id)
+            and @span_at(@earlier.span, at) returns span
+            and span.has(edition)
+        })
+  }
+
   latest = @span_at(@links.span, Int(id))
   if edition >= latest.first { return latest.has(edition) }
   for at in @earlier.link.partition_point(link => link < u32(id))..@earlier.link.size {
@@ -168,6 +180,24 @@ pub fn Index.holds(self, id: LinkId, edition: Edition) -> Bool fails Damaged {
   false
 }
 
+spec fn Index.name_in_order(self, at: Int) -> Name? {
+  if @names.by_words.get(at) returns id and @name(NameId(id)) returns name { name } else { none }
+}
+
+spec fn Index.has_names_in_order(self) -> Bool {
+  every later in 0..@names.by_words.size {
+    every at in 0..later {
+      if @name_in_order(at) is some(a) and @name_in_order(later) is some(b) {
+        (a.genus, a.species) <= (b.genus, b.species)
+      }
+    }
+  }
+}
+
+spec fn Index.is_called(self, at: Int, genus: [u8], species: [u8]) -> Bool {
+  @name_in_order(at) is some(name) and name.genus == genus and name.species == species
+}
+
 // Returns the names that have these words: one for each author who has used them.
 pub fn Index.names_called(self, genus: [u8], species: [u8]) -> List<NameId> fails Damaged {
   claim if succeeds {
@@ -176,16 +206,42 @@ pub fn Index.names_called(self, genus: [u8], species: [u8]) -> List<NameId> fail
     }
   }
 
+  // If the names are in order, no author's is missed.
+  claim if succeeds and @has_names_in_order() {
+    every at in 0..@names.by_words.size {
+      if @is_called(at, genus, species) { result.has(NameId(@names.by_words.get(at))) }
+    }
+  }
+
   first = @names.by_words.partition_point(id => {
     name = @name(NameId(id))
     (name.genus, name.species) < (genus, species)
   })
 
+  prove first == 0
+    or @name_in_order(first - 1) is some(name) and (name.genus, name.species) < (genus, species)
+  prove first == @names.by_words.size
+    or @name_in_order(first) is some(name) and (name.genus, name.species) >= (genus, species)
+  prove if @has_names_in_order() {
+    every at in 0..first { not @is_called(at, genus, species) }
+  }
+
   var found = List<NameId>()
   for at in first..@names.by_words.size {
+    invariant every done in first..at { found.has(NameId(@names.by_words.get(done))) }
+
     id = NameId(@names.by_words.get(at))
     name = @name(id)
-    if name.genus != genus or name.species != species { break }
+    if name.genus != genus or name.species != species {
+      prove @name_in_order(at) == name
+      prove if @has_names_in_order() { (name.genus, name.species) > (genus, species) }
+      prove if @has_names_in_order() {
+        every later in at..@names.by_words.size { not @is_called(later, genus, species) }
+      }
+
+      break
+    }
+
     found.push(id)
   }
 
@@ -213,6 +269,18 @@ pub fn Index.links_to(self, name: NameId, edition: Edition) -> List<Link> fails 
 // `order` lists links by their values in `key`.
 fn Index.links_with(self, order: Column, key: Column, name: NameId, edition: Edition) -> List<Link>
     fails Damaged {
+  // If `order` is in order, these are just the links in it that have the name and hold.
+  claim if succeeds and order.is_sorted_by(key) {
+    every link: Link {
+      result.has(link) == any at in 0..order.size {
+        id = LinkId(u32(order.value(at)))
+        key.value(Int(id)) == Int(name)
+          and @holds(id, edition) returns true
+          and @link(id) returns link
+      }
+    }
+  }
+
   var found = List<Link>()
   for at in order.partition_point(id => key.get(id) < u32(name))..order.size {
     id = LinkId(order.get(at))

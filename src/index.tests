@@ -58,3 +58,89 @@ test "an index with any bit changed, or cut short, is refused" {
 
   expect open("edition 1900\n") fails NotAnIndex {}
 }
+
+// Some of these share a word, begin with another's, or differ only in their authors.
+const tricky_names: List<Text> = [
+  "B_a", "A_b/Marsh", "Ä", "Ab", "A", "A_b_c", "A_b", "A/Marsh", "A_b/Hol",
+]
+
+type Number = Int where 0 <= it < 9
+type Choice = Int where 0 <= it < 3
+type Entry = unlisted | top(partly: Number?) | child(Number) | synonym(Number, Number)
+
+// Returns an edition's rows, in `edition`'s short form. Links that `pack` would refuse are left
+// out.
+fn rows_of(entries: [Entry; 9]) -> Set<Text> {
+  var rows = Set<Text>()
+  for number, entry in entries {
+    name = tricky_names[number]
+    if entry is :top(_) { rows.add(name) }
+    links: List<(Kind, Number)> = match entry {
+      :unlisted | :top(none) => []
+      :top(some(part)) => [(:partly, part)]
+      :child(parent) => [(:parent, parent)]
+      :synonym(one, other) => [(:synonym, one), (:synonym, other)]
+    }
+
+    for (kind, target) in links {
+      if target != number and entries[target] is :top(_) {
+        rows.add("{name} {kind.word} {tricky_names[target]}")
+      }
+    }
+  }
+
+  rows
+}
+
+fn Index.short_name(self, id: NameId) -> Text {
+  var text = List<u8>()
+  @name(id).write(edit text, '/')
+  text.utf8_lossy().trim_suffix("/Holt").replace(" ", "_")
+}
+
+fn Index.short_rows(self, links: [Link]) -> List<Text> {
+  rows = links.map(link => {
+    name = @short_name(link.name)
+    if link.kind == :top { name } else { "{name} {link.kind.word} {@short_name(link.target)}" }
+  })
+
+  rows.sorted()
+}
+
+// The proofs about traces start from these lookups, so this is what ties them to the editions.
+test "every lookup gives just what the editions' rows say, and nothing is stored twice" (
+  entries: [[Entry; 9]; 3],
+  history: [Choice; 7],
+) {
+  // An edition is often a repeat of an earlier one, so that links lapse and come back.
+  editions = history.map(choice => rows_of(entries[choice]).keys())
+  file = index_file(List.filled_by(editions.size, e => edition(1900 + e, editions[e].join(";"))))
+  index = open(file)
+  all_rows = Set.of(editions.flat_map(rows => copy rows))
+  listed = tricky_names.filter(name => all_rows.any(row => row.cut(' ').0 == name))
+  for name in tricky_names {
+    words = name.cut('/').0
+    (genus, species) = words.cut('_')
+    found = index.names_called(genus, (species else "").replace("_", " "))
+    expect found.map(id => index.short_name(id)).sorted()
+      == listed.filter(other => other.cut('/').0 == words).sorted()
+
+    id = found.first_where(each => index.short_name(each) == name) else continue
+    for e, rows in editions {
+      expect index.short_rows(index.links_from(id, Edition(e)))
+        == rows.filter(row => row.cut(' ').0 == name).sorted()
+      expect index.short_rows(index.links_to(id, Edition(e)))
+        == rows
+          .filter(row => row.ends_with(" synonym-of {name}") or row.ends_with(" partly {name}"))
+          .sorted()
+    }
+  }
+
+  var runs = editions[0].size
+  for e in 1..editions.size {
+    runs += editions[e].count(row => not editions[e - 1].has(row))
+  }
+
+  expect index.names.genus.size == listed.size and index.links.name.size == all_rows.size
+  expect index.earlier.link.size == runs - all_rows.size
+}
