@@ -149,20 +149,65 @@ pub fn successors(index: Index, species: NameId, revision: Revision) -> Set<Name
 // The inverse of `successors`.
 pub fn predecessors(index: Index, species: NameId, revision: Revision) -> Set<NameId>
     fails Damaged {
+  // They're just the species that had to themselves a name of this one, or of one that it's part
+  // of.
+  claim if succeeds {
+    wholes_of(index, species, revision.later) returns its_wholes and every earlier: NameId {
+      result.has(earlier) == any whole in its_wholes { took_name(index, whole, earlier, revision) }
+    }
+  }
+
   claim if succeeds { are_accepted(index, result, revision.earlier) }
 
-  wholes = closure(Set.of([species]), part => {
-    partly_links(index.links_to(part, revision.later)).map(link => link.name)
-  })
-
   var found = Set<NameId>()
+  wholes = wholes_of(index, species, revision.later)
   for whole in wholes {
-    for name in names_of(index, whole, revision.later) {
+    invariant every earlier: NameId {
+      found.has(earlier) == any done in wholes {
+        not _rest.has(done) and took_name(index, done, earlier, revision)
+      }
+    }
+
+    spec before = found
+    names = names_of(index, whole, revision.later)
+    for at, name in names {
+      invariant every earlier: NameId {
+        found.has(earlier)
+          == (before.has(earlier)
+            or any done in names[..at] { only_stands_for(index, done, earlier, revision.earlier) })
+      }
+
       if accepted_for(index, name, revision.earlier) is [only] { found.add(only) }
     }
   }
 
   found
+}
+
+spec fn only_stands_for(index: Index, name: NameId, species: NameId, edition: Edition) -> Bool {
+  accepted_for(index, name, edition) returns meanings and meanings == [species]
+}
+
+// Whether the later species has a name that stood for the earlier one alone.
+spec fn took_name(index: Index, later: NameId, earlier: NameId, revision: Revision) -> Bool {
+  names_of(index, later, revision.later) returns names
+    and any name in names { only_stands_for(index, name, earlier, revision.earlier) }
+}
+
+// Returns the species, and those that the edition has moved parts of to it, directly or not.
+fn wholes_of(index: Index, species: NameId, edition: Edition) -> Set<NameId> fails Damaged {
+  claim if succeeds {
+    result.has(species) and every part in result {
+      every link in index.links_to(part, edition) {
+        if link.kind == :partly { result.has(link.name) }
+      }
+    }
+  }
+
+  closure(
+    Set.of([species]),
+    part => partly_links(index.links_to(part, edition)).map(link => link.name),
+  )
 }
 
 // Adds the species that the edition has moved parts of these to.
