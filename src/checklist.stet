@@ -63,12 +63,33 @@ pub fn Mistake.at(text: [u8], offset: Size, problem: Problem) -> Mistake {
   Mistake { line_number: text.first_items(offset).count(c => c == '\n') + 1, problem }
 }
 
+spec fn is_skipped(line: [u8]) -> Bool {
+  line.first() == '#' or every c in line { c.is_space() }
+}
+
 // Returns the first line from `from` on that isn't blank or a comment.
 pub fn next_line(text: [u8], from: Size) -> Line? {
   claim if result is some(line) { from <= line.start < line.end <= text.size }
 
+  // No row is passed over, and the line that's returned is a whole one.
+  claim every at in from..(result?.start else text.size) {
+    if at == from or text[at - 1] == '\n' { is_skipped(text[at..].cut('\n').0) }
+  }
+
+  claim if result is some(line) {
+    whole = text[line.start..].cut('\n').0
+    (line.start == from or text[line.start - 1] == '\n')
+      and not is_skipped(whole)
+      and text[line.start..line.end] == (whole.strip_suffix("\r") else whole)
+  }
+
   var start = from
   while start < text.size {
+    invariant from <= start and (start == from or start > text.size or text[start - 1] == '\n')
+    invariant every at in from..min(start, text.size) {
+      if at == from or text[at - 1] == '\n' { is_skipped(text[at..].cut('\n').0) }
+    }
+
     stop = start + text[start..].find_or_end('\n')
     end = if stop > start and text[stop - 1] == '\r' { stop - 1 } else { stop }
     if end > start and text[start] != '#' and not text[start..end].all(c => c.is_space()) {

@@ -64,6 +64,11 @@ pub type Index {
 }
 
 pub fn open(file: [u8]) -> Index fails NotAnIndex | Damaged {
+  claim if succeeds {
+    end = file.size - checksum_size
+    file.starts_with(magic) and crc.crc32c(0, file[..end]) == file.load_le32(end)
+  }
+
   if not file.starts_with(magic) { fail NotAnIndex {} }
   bytes = file[..file.size - checksum_size]
   if crc.crc32c(0, bytes) != file.load_le32(bytes.size) { fail Damaged {} }

@@ -35,6 +35,10 @@ Command is cli.Cli
 Pack is cli.Cli { out as "-o --out INDEX" }
 Trace is cli.Cli { author as "--author AUTHOR", to as "--to YEAR" }
 
+// No file is changed but by `pack`, and then only by a save that's all or nothing.
+claim never uses files except [files.read, io.save]
+claim never uses io.save except [pack]
+
 const curator_exit_code: u8 = 3
 
 data Refusal { message: Text }
@@ -42,6 +46,17 @@ data Refusal { message: Text }
 fn pack(editions: [cli.File], out: Path, out_name: Str) {
   // There's no index of just some of the editions along the way, for a crash to leave behind.
   claim io.save.calls.size <= 1
+
+  // Only the output is written, only if it may be replaced, and only once every edition is packed.
+  claim before io.save(path, saved, is_durable) {
+    path == out
+      and is_durable
+      and may_replace(out) returned true
+      and packer.Packer.with_edition never failed
+      and packer.Packer.with_edition.calls.size == editions.size
+      and last encoder.encode returned encoded
+      and encoded == saved
+  }
 
   if not may_replace(out) {
     fail Refusal { message: "{out_name} isn't an index, so it won't be replaced" }

@@ -18,6 +18,9 @@ pub type Packer {
 }
   claim @catalog.ends_by(@editions.size - 1)
   claim spells(@catalog, @previous.rows, @previous.text)
+  claim every later in 0..@editions.size {
+    every at in 0..later { @editions[at].year < @editions[later].year }
+  }
   claim consistency.links_lead_to_accepted(@catalog)
 
 // Whether each of these links is written out as just the bytes of its line.
@@ -56,6 +59,18 @@ pub fn Packer.with_edition(take self, take text: List<u8>) -> Packer fails Mista
       and spells(result.catalog, rows, text)
       and result.catalog.only_adds(@catalog, rows.links, Edition(@editions.size))
       and result.catalog.keeps_numbers(@catalog)
+  }
+
+  // The checksum that a listing has to match is that of the text itself.
+  claim if succeeds {
+    result.editions
+      == @editions + [
+        Summary {
+          year: checklist.read_heading(text).0,
+          row_count: u32(result.previous.rows.lines.size),
+          checksum: crc.crc32c(0, text),
+        },
+      ]
   }
 
   (year, heading) = checklist.read_heading(text)
