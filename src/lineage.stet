@@ -99,6 +99,11 @@ pub fn accepted_for(index: Index, name: NameId, edition: Edition) -> List<NameId
     }
   }
 
+  // A name with one meaning is never taken for a divided one.
+  claim if succeeds {
+    result.size == index.links_from(name, edition).count(link => link.kind != :partly)
+  }
+
   index.links_from(name, edition).filter_map(link => match link.kind {
     :top | :parent => name
     :synonym => link.target
