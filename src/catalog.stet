@@ -97,10 +97,6 @@ pub proof fn names_are_kept_once(catalog: Catalog, a: NameId, b: NameId) {
 pub proof fn rows_are_kept_once(catalog: Catalog, a: LinkId, b: LinkId) {
   require Int(a) < catalog.links.size, Int(b) < catalog.links.size
   claim (a == b) == (catalog.row(a) == catalog.row(b))
-
-  (one, other) = (catalog.links.key_at(Int(a)), catalog.links.key_at(Int(b)))
-  names_are_kept_once(catalog, one.name, other.name)
-  names_are_kept_once(catalog, one.target, other.target)
 }
 
 pub fn Catalog.new() -> Catalog { Catalog {} }

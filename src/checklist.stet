@@ -85,11 +85,6 @@ pub fn next_line(text: [u8], from: Size) -> Line? {
 
   var start = from
   while start < text.size {
-    invariant from <= start and (start == from or start > text.size or text[start - 1] == '\n')
-    invariant every at in from..min(start, text.size) {
-      if at == from or text[at - 1] == '\n' { is_skipped(text[at..].cut('\n').0) }
-    }
-
     stop = start + text[start..].find_or_end('\n')
     end = if stop > start and text[stop - 1] == '\r' { stop - 1 } else { stop }
     if end > start and text[start] != '#' and not text[start..end].all(c => c.is_space()) {

@@ -74,11 +74,7 @@ fn width_for(values: [u32]) -> Width {
   claim every value in values { Int(value) < 1 << result }
 
   var all_bits = u32(1)
-  for at, value in values {
-    invariant all_bits >= 1 and every i in 0..at { values[i] <= all_bits }
-
-    all_bits |= value
-  }
+  for value in values { all_bits |= value }
 
   all_bits.bit_width()
 }
@@ -121,13 +117,7 @@ fn write_numbers(edit out: List<u8>, values: [u32], width: Width) {
 
   spec (unpadded, last_word) = (out, pending)
   low_bits.pad(edit out, edit pending, edit pending_bits)
-  spec padded = out
   out.grow_by(padding, 0)
-  prove every bit in 0..start + values.size * width {
-    low_bits.bit_at(out, bit) == low_bits.written_bit(unpadded, unpadded.size, last_word, bit)
-  } by {
-    prove low_bits.bit_at(out, bit) == low_bits.written_bit(padded, padded.size, 0, bit)
-  }
 
   prove every i in 0..values.size { number_at(out, start + i * width, width) == values[i] } by {
     low_bits.written_number_reads_back(
@@ -158,12 +148,6 @@ pub fn read(bytes: [u8], edit at: Size) -> Column fails Damaged {
   start = at + header_size
   end = start + packed_size(size, width)
   bits = bytes.slice(start, end) else fail Damaged {}
-  prove every i in 0..size {
-    number_at(bits, i * width, width)
-      == number_at(bytes[at..end], 8 * header_size + i * width, width)
-  } by {
-    low_bits.slice_has_same_number(bytes[at..end], header_size, end - at, i * width, width)
-  }
 
   at = end
   Column { size, width, bits }
@@ -195,7 +179,6 @@ pub fn Column.partition_point(self, is_before: fn(u32) -> Bool fails Damaged) ->
 
   var low = 0, high = Int(@size)
   while low < high {
-    invariant 0 <= low <= high <= @size
     invariant low == 0 or is_before(@get(low - 1)) returns true
     invariant high == @size or is_before(@get(high)) returns false
 

@@ -48,11 +48,6 @@ pub proof fn checked_edition_is_added(
   claim links_lead_to_accepted(after)
 
   prove every id in rows { after.holds(id, edition) }
-  prove every id: LinkId {
-    every at: Edition {
-      if before.holds(id, at) { after.holds(id, at) and after.link(id) == before.link(id) }
-    }
-  }
 }
 
 pub fn check(catalog: Catalog, rows: [LinkId]) fails Inconsistency {
@@ -64,7 +59,6 @@ pub fn check(catalog: Catalog, rows: [LinkId]) fails Inconsistency {
   var standings = List.filled(catalog.names.size, Standing.unlisted)
   var parents = List.filled(catalog.names.size, NameId(0))
   for row, id in rows {
-    invariant standings.size == catalog.names.size
     invariant every name, standing in standings {
       standing == :unlisted or rows_accept(catalog, rows, NameId(u32(name)))
     }

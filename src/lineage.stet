@@ -290,6 +290,7 @@ fn closure(take names: Set<NameId>, next: fn(NameId) -> List<NameId> fails Damag
       next(names.key_at(at)) returns found and every each in found { names.has(each) }
     }
 
+    // Each name that's added comes from one that was there before it.
     invariant every at in 0..names.size {
       (old names).has(names.key_at(at)) or any before in 0..at {
         next(names.key_at(before)) returns found and found.has(names.key_at(at))

@@ -114,6 +114,8 @@ fn add_rows(
   var rows = Rows {}, at = from, expected_row = 0
   while checklist.next_line(text, at) is some(line) {
     invariant at == end_of(rows.lines, from) and are_first_lines(rows.lines, text, from)
+
+    // The shortcut is right because the links of the edition before still spell its lines.
     invariant spells(catalog, rows, text) and spells(catalog, previous.rows, previous.text)
     invariant catalog.only_adds(old catalog, rows.links, edition)
     invariant catalog.keeps_numbers(old catalog) and catalog.ends_by(edition)

@@ -49,8 +49,6 @@ pub fn resolution(index: Index, labels: [NameId], year: Year, wanted: Edition) -
   years = index.years()
   var out = List<u8>(), needs_curator = labels.size > 1
   for number, label in labels {
-    invariant if labels.size > 1 { needs_curator }
-
     traced = trace.follow(index, label, year, wanted)
     if number > 0 { out.push('\n') }
     out.extend(concat([full_name(index, label), ", on a label of {year}\n"]))
