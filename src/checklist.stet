@@ -168,8 +168,11 @@ fn check_column(column: [u8]) fails Problem {
 
 // Returns a name's genus word and its species word.
 pub fn split_words(words: [u8]) -> ([u8], [u8]) {
-  (genus, species) = words.cut(' ')
-  (genus, species else words[..0])
+  // No byte is lost, not even a stray space on a label, so different words are never taken for one.
+  claim Name { genus: result.0, species: result.1, author: words[..0] }.words() == words
+
+  if words.cut(' ') is (genus, some(species)) and not species.is_empty() { return (genus, species) }
+  (words, words[..0])
 }
 
 pub fn Name.write_words(self, edit out: List<u8>) {

@@ -2,7 +2,7 @@
 import cli
 import io
 import system
-import ./checklist { Name, Year }
+import ./checklist { Year }
 import ./column { Damaged }
 import ./encoder
 import ./index { Index, NotAnIndex }
@@ -115,7 +115,8 @@ fn names_for(index: Index, words: Str, author: Text?) -> List<NameId> {
   // With one, it never takes another author's name.
   claim if succeeds and author is some(wanted) {
     result is [only]
-      and index.name(only) == Name { genus: parts.0, species: parts.1, author: wanted.bytes }
+      and index.name(only).words() == words.bytes
+      and index.name(only).author == wanted.bytes
   }
 
   // It only refuses if none of the names that have these words will do.

@@ -206,6 +206,8 @@ test "an unknown name, author or edition is refused" with scenarios {
   with_foxes(() => {
     expect run_command("trace foxes 'Canella alba' 1912")
       == refusal("no edition has the name Canella alba")
+    stray = each("Vulpina ", " Vulpina", "Vulpina alba ", "Vulpina  alba")
+    expect run_command("trace foxes '{stray}' 1912") == refusal("no edition has the name {stray}")
     expect run_command("trace foxes 'Vulpina minor' 1912 --author Holt")
       == refusal("no edition has Vulpina minor by Holt, only by Holt, 1850; Quill, 1899")
     expect run_command("trace foxes Vulpina 1912 --to 1950")
