@@ -29,6 +29,8 @@ pub data Step { edition: Edition, name: NameId, change: Change, names: List<Name
 
 // Whether the step's word and its names say what the index does.
 pub spec fn Step.is_true(self, index: Index) -> Bool {
+  opaque
+
   match @change {
     :accepted => @names == [@name] and @lists_meanings(index)
     :synonym => @names != [@name] and @lists_meanings(index)
@@ -95,6 +97,18 @@ pub spec fn gives_way(
   match direction {
     :forward => lineage.successors(index, was, revision) returns found and found.has(name)
     :back => lineage.predecessors(index, was, revision) returns found and found.has(name)
+  }
+}
+
+pub spec fn has_neighbors(
+  index: Index,
+  names: Set<NameId>,
+  was: NameId,
+  revision: Revision,
+  direction: Direction,
+) -> Bool {
+  every name: NameId {
+    if gives_way(index, was, name, revision, direction) { names.has(name) }
   }
 }
 

@@ -3,7 +3,7 @@ must not panic
 
 import ./checklist { Year }
 import ./column { Damaged }
-import ./crossing { Change, Direction, Step, gives_way }
+import ./crossing { Change, Direction, Step, gives_way, has_neighbors }
 import ./index { Index }
 import ./lineage { Revision }
 import ./links { NameId }
@@ -29,6 +29,7 @@ pub type Trace {
   claim not @steps.is_empty() and are_joined(@steps)
   claim every name in @names { lead_to(@steps, name) }
   claim every name in @trail { name == @steps[0].name or lead_to(@steps, name) }
+  // The label is looked up in every edition.
   claim @trail.has(@steps[0].name)
 
 spec fn lead_to(steps: [Step], name: NameId) -> Bool {
@@ -119,7 +120,11 @@ pub fn follow(index: Index, label: NameId, year: Year, wanted: Edition) -> Trace
 
   // Whatever came between, nothing is missed that the wanted edition itself lists the label as.
   claim if succeeds { lineage.has_meanings(index, result.names, label, wanted) }
+
+  // Every answer is a name that the edition accepts.
   claim if succeeds { lineage.are_accepted(index, result.names, wanted) }
+
+  // The steps, which every Trace joins up, begin at the label, and each has the right words.
   claim if succeeds {
     result.has_true_steps(index) and result.steps[0].name == label
   }
@@ -203,57 +208,51 @@ fn doubt_about(before: Size, now: Size, edition: Edition) -> Doubt? {
   none
 }
 
+// What's true all the way through `cross`, of the steps so far and the names that they've reached.
+spec fn Trace.is_followed_by(
+  self,
+  index: Index,
+  steps: [Step],
+  reached: Set<NameId>,
+  revision: Revision,
+  direction: Direction,
+) -> Bool {
+  @steps.is_prefix_of(steps)
+    and are_joined(steps)
+    and (every at in @steps.size..steps.size { steps[at].is_true(index) })
+    and lineage.are_accepted(index, reached, direction.end_of(revision))
+    // A name is only reached if a new step leads to it, or it fitted before and carries on.
+    and every name in reached {
+      (any at in @steps.size..steps.size { steps[at].names.has(name) })
+        or @names.has(name) and gives_way(index, name, name, revision, direction)
+    }
+}
+
 // Moves the trace to the neighboring edition.
 fn Trace.cross(edit self, index: Index, revision: Revision, direction: Direction) fails Damaged {
   proved require revision.later == revision.earlier + 1
-  claim if succeeds and (old self).has_true_steps(index) { @has_true_steps(index) }
-
-  claim (old @steps).is_prefix_of(@steps)
-
-  // A name only fits if one of the new steps leads to it, or it fitted before and carries on.
   claim if succeeds {
-    every name in @names {
-      lead_to(@steps[old @steps.size..], name)
-        or (old @names).has(name) and gives_way(index, name, name, revision, direction)
-    }
+    (old self).is_followed_by(index, @steps, @names, revision, direction)
   }
+
+  // Nothing is left out that a name gives way to, or that the label stands for here.
+  claim if succeeds {
+    lineage.has_meanings(index, @names, @steps[0].name, direction.end_of(revision))
+      and every was in old @names { has_neighbors(index, @names, was, revision, direction) }
+  }
+
+  // A mark is never taken off, even if the parts of a split come together again.
+  claim @doubts.size >= old @doubts.size
 
   // An edition in which one name fits adds no mark.
   claim if succeeds and @names.size == 1 { @doubts == old @doubts }
 
-  // A mark is never taken off, even if the parts of a split come together again.
-  claim @doubts.size >= old @doubts.size
-  claim if succeeds {
-    every was in old @names {
-      every name: NameId {
-        if gives_way(index, was, name, revision, direction) { @names.has(name) }
-      }
-    }
-  }
-
-  claim if succeeds {
-    lineage.are_accepted(index, @names, direction.end_of(revision))
-      and lineage.has_meanings(index, @names, @steps[0].name, direction.end_of(revision))
-  }
-
   edition = direction.end_of(revision)
   var reached = Set<NameId>()
   for name in @names {
-    invariant (old @steps).is_prefix_of(@steps) and are_joined(@steps)
-    invariant every to in reached {
-      lead_to(@steps[old @steps.size..], to)
-        or @names.has(to) and gives_way(index, to, to, revision, direction)
-    }
-
-    invariant lineage.are_accepted(index, reached, edition)
-    invariant if (old self).has_true_steps(index) {
-      every step in @steps { step.is_true(index) }
-    }
-
+    invariant (old self).is_followed_by(index, @steps, reached, revision, direction)
     invariant every was in @names {
-      every to: NameId {
-        if not _rest.has(was) and gives_way(index, was, to, revision, direction) { reached.has(to) }
-      }
+      _rest.has(was) or has_neighbors(index, reached, was, revision, direction)
     }
 
     if crossing.step_for(index, name, revision, direction) is some(step) {
@@ -266,24 +265,10 @@ fn Trace.cross(edit self, index: Index, revision: Revision, direction: Direction
 
   // An edition may leave a name out, and a later one take it up again.
   for name in @trail {
+    invariant (old self).is_followed_by(index, @steps, reached, revision, direction)
+    invariant every was in @names { has_neighbors(index, reached, was, revision, direction) }
     invariant _rest.has(@steps[0].name)
       or lineage.has_meanings(index, reached, @steps[0].name, edition)
-    invariant (old @steps).is_prefix_of(@steps) and are_joined(@steps)
-    invariant every to in reached {
-      lead_to(@steps[old @steps.size..], to)
-        or @names.has(to) and gives_way(index, to, to, revision, direction)
-    }
-
-    invariant lineage.are_accepted(index, reached, edition)
-    invariant if (old self).has_true_steps(index) {
-      every step in @steps { step.is_true(index) }
-    }
-
-    invariant every was in @names {
-      every to: NameId {
-        if gives_way(index, was, to, revision, direction) { reached.has(to) }
-      }
-    }
 
     names = crossing.listed_as(index, name, edition, direction)
     if reached.has_all(names) { continue }
