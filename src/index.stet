@@ -253,10 +253,36 @@ pub fn Index.names_called(self, genus: [u8], species: [u8]) -> List<NameId> fail
   found
 }
 
+// Whether these are just the links in `order` that have the name in `key` and hold in the edition,
+// provided that `order` is in order.
+spec fn Index.are_links_with(
+  self,
+  found: [Link],
+  order: Column,
+  key: Column,
+  name: NameId,
+  edition: Edition,
+) -> Bool {
+  if order.is_sorted_by(key) {
+    every link: Link {
+      found.has(link) == any at in 0..order.size {
+        id = LinkId(u32(order.value(at)))
+        key.value(Int(id)) == Int(name)
+          and @holds(id, edition) returns true
+          and @link(id) returns link
+      }
+    }
+  }
+}
+
 // Returns the name's own links in the edition. There are none if the edition doesn't list it.
 pub fn Index.links_from(self, name: NameId, edition: Edition) -> List<Link> fails Damaged {
   claim if succeeds {
     every link in result { link.name == name }
+  }
+
+  claim if succeeds {
+    @are_links_with(result, @links.by_name, @links.name, name, edition)
   }
 
   @links_with(@links.by_name, @links.name, name, edition)
@@ -268,23 +294,17 @@ pub fn Index.links_to(self, name: NameId, edition: Edition) -> List<Link> fails 
     every link in result { link.target == name }
   }
 
+  claim if succeeds {
+    @are_links_with(result, @links.by_target, @links.target, name, edition)
+  }
+
   @links_with(@links.by_target, @links.target, name, edition)
 }
 
 // `order` lists links by their values in `key`.
 fn Index.links_with(self, order: Column, key: Column, name: NameId, edition: Edition) -> List<Link>
     fails Damaged {
-  // If `order` is in order, these are just the links in it that have the name and hold.
-  claim if succeeds and order.is_sorted_by(key) {
-    every link: Link {
-      result.has(link) == any at in 0..order.size {
-        id = LinkId(u32(order.value(at)))
-        key.value(Int(id)) == Int(name)
-          and @holds(id, edition) returns true
-          and @link(id) returns link
-      }
-    }
-  }
+  claim if succeeds { @are_links_with(result, order, key, name, edition) }
 
   var found = List<Link>()
   for at in order.partition_point(id => key.get(id) < u32(name))..order.size {
