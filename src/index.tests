@@ -59,6 +59,13 @@ test "an index with any bit changed, or cut short, is refused" {
   expect open("edition 1900\n") fails NotAnIndex {}
 }
 
+test "an index with bytes left over is refused, even if its checksum matches" {
+  good = sample()
+  var longer = concat([good[..good.size - checksum_size], [0]])
+  longer.put_le32(crc.crc32c(0, longer))
+  expect open(longer) fails Damaged {}
+}
+
 // Some of these share a word, begin with another's, or differ only in their authors.
 const tricky_names: List<Text> = [
   "B_a", "A_b/Marsh", "Ä", "Ab", "A", "A_b_c", "A_b", "A/Marsh", "A_b/Hol",

@@ -62,6 +62,15 @@ test "a pack never replaces an edition" with scenarios {
   })
 }
 
+test "a pack may replace an empty file, and info counts a link that came back" with scenarios {
+  with_tool(() => {
+    write_file("empty", "")
+    write_file("1960", edition(1960, "Gg; Gg_a in Gg"))
+    expect run_command("pack 1900 1930 1960 -o empty") == CommandResult {}
+    expect run_command("info empty").stdout.contains("links: 6\nreturns of a lapsed link: 1\n")
+  })
+}
+
 test "a bad index, year or command line is refused" with scenarios {
   with_tool(() => {
     write_file("cut", index_file([first()])[..100])

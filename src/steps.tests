@@ -9,11 +9,7 @@ import ./span { Edition }
 
 data PrintedStep { edition: Int, name: Int, words: Text, names: List<Int> }
 
-data PrintedReport {
-  steps: List<PrintedStep> = [],
-  answer: List<Int> = [],
-  is_marked: Bool = false,
-}
+data PrintedReport { steps: List<PrintedStep> = [], answer: List<Int> = [], marks: List<Text> = [] }
 
 fn number_of(printed: Str) -> Int {
   short = printed.trim().trim_suffix(" Holt").replace(" ", "/")
@@ -41,8 +37,8 @@ fn read_report(text: Str) -> PrintedReport {
   for line in text.lines()[1..] {
     if line.starts_with("In the ") {
       is_answer = true
-    } else if line.starts_with("CURATOR: ") {
-      printed.is_marked = true
+    } else if line.strip_prefix("CURATOR: ") is some(mark) {
+      printed.marks.push(mark)
     } else if not is_answer {
       printed.steps.push(read_step(line))
     } else if line != "  no name" {
@@ -86,6 +82,15 @@ fn check_steps(lists: [Checklist], label: Int, from: Int, to: Int, printed: Prin
       PrintedStep { edition: at, name: label, words: "is a synonym of", names: fitting }
     }
 
+  var marks = List<Text>()
+  if at != from {
+    marks.push("the checklist didn't have this name in {1900 + from}")
+  }
+
+  if fitting.size > 1 {
+    marks.push("the species is split in the {1900 + at} edition")
+  }
+
   var unread = copy printed.steps[1..]
   while at != to {
     next = if at < to { at + 1 } else { at - 1 }
@@ -112,12 +117,20 @@ fn check_steps(lists: [Checklist], label: Int, from: Int, to: Int, printed: Prin
       reached.extend(step.names)
     }
 
+    count_before = fitting.size
     fitting = those(n => reached.has(n))
+    if fitting.size > 1 and fitting.size > count_before {
+      marks.push("the species is split in the {1900 + next} edition")
+    } else if fitting.is_empty() and count_before > 0 {
+      marks.push("the species has no name in the {1900 + next} edition")
+    }
+
     trail.extend(fitting)
     at = next
   }
 
   expect unread == []
+  expect printed.marks == marks
   expect printed.answer.sorted() == fitting
 }
 
@@ -133,9 +146,9 @@ test "the printed steps have the right words, and join the label to the printed 
         resolved = report.resolution(packed, [label], Year(1900 + from), Edition(to))
         printed = read_report(resolved.text.utf8_lossy())
         check_steps(lists, number, from, to, printed)
-        expect (printed.answer.sorted().map(n => model.names[n]), printed.is_marked)
+        expect (printed.answer.sorted().map(n => model.names[n]), resolved.needs_curator)
           == model.expected(lists, number, from, to)
-        expect resolved.needs_curator == printed.is_marked
+        expect resolved.needs_curator == not printed.marks.is_empty()
       }
     }
   }

@@ -1,0 +1,52 @@
+#!/bin/sh
+# Packs an edition for every year from 1 to 9999, which takes the widest ranges that there can be.
+set -eu
+
+# The species is renamed in 5000 and split in 9999. Its old name is only listed in even years.
+awk 'BEGIN {
+  for (year = 1; year <= 9999; year++) {
+    file = sprintf("%04d.tsv", year)
+    print "edition " year > file
+    print (year < 5000 ? "Aa" : "Bb") "\tHolt" > file
+    if (year >= 5000 && year % 2 == 0) print "Aa\tHolt\tsynonym-of\tBb\tHolt" > file
+    if (year == 9999) print "Cc\tHolt\nBb\tHolt\tpartly\tCc\tHolt" > file
+    close(file)
+  }
+}'
+"$PROGRAM" pack ./*.tsv -o index
+
+for year in 1 4999 5000 8192 8193 9998 9999; do
+  "$PROGRAM" list index "$year" | cmp - "$(printf '%04d.tsv' "$year")"
+done
+
+"$PROGRAM" info index | tail -n 4 > counts
+diff - counts <<END
+names: 3
+links: 5
+returns of a lapsed link: 2499
+jumps in row order: 1
+END
+
+code=0
+"$PROGRAM" trace index Aa 1 > out || code=$?
+[ "$code" = 3 ]
+diff - out <<END
+Aa Holt, on a label of 1
+  1  Aa Holt is accepted
+  5000  Aa Holt is renamed Bb Holt
+  9999  Bb Holt is split into Bb Holt; Cc Holt
+In the 9999 edition:
+  Bb Holt
+  Cc Holt
+CURATOR: the species is split in the 9999 edition
+END
+
+"$PROGRAM" trace index Cc 9999 --to 1 > out
+diff - out <<END
+Cc Holt, on a label of 9999
+  9999  Cc Holt is accepted
+  9998  Cc Holt was part of Bb Holt
+  4999  Bb Holt was called Aa Holt
+In the 1 edition:
+  Aa Holt
+END
