@@ -73,6 +73,15 @@ pub fn Packer.with_edition(take self, take text: List<u8>) -> Packer fails Mista
       ]
   }
 
+  // The layout is given those same rows, once, as the new edition's.
+  claim if succeeds { Layout.add_edition.calls.size == 1 }
+  claim before Layout.add_edition(_, its_text, _, its_rows, its_edition) {
+    its_text == text
+      and its_edition == @editions.size
+      and last add_rows returned added
+      and added == its_rows
+  }
+
   (year, heading) = checklist.read_heading(text)
   if @editions.last() is some(before) and year <= before.year {
     fail Mistake.at(text, heading.start, :out_of_order)
