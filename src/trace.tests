@@ -78,6 +78,20 @@ test "a label that its year's checklist doesn't have starts from the nearest tha
     == Outcome { names: "c", steps: "3 c accepted (c)", doubts: [:label_unlisted] }
 }
 
+test "a split applies to an older label, even in the first edition that has its name" {
+  expect traced(["a; b; a partly b"], "a", 1895, 0) == Outcome {
+    names: "a b",
+    steps: "0 a accepted (a), 0 a relisted (a b)",
+    doubts: [:label_unlisted, :several(0)],
+  }
+
+  expect traced(["", "a; b; a partly b", "a; c; b synonym-of c"], "a", 1905, 2).names == "a c"
+  expect traced(["", "b; c; a synonym-of b; b partly c"], "a", 1905, 1).names == "b c"
+
+  // This label is newer than the split.
+  expect traced(["a; b; a partly b", "b"], "a", 1915, 0).names == "a"
+}
+
 test "two authors' names go their own ways" {
   editions: List<Str> = ["a; a/Marsh", "a; b; a/Marsh synonym-of b"]
   expect traced(editions, "a", 1900, 1).names == "a"
