@@ -153,6 +153,7 @@ pub fn listed_as(index: Index, name: NameId, edition: Edition, direction: Direct
     fails Damaged {
   claim if succeeds { lineage.are_accepted(index, result, edition) }
   claim if succeeds { lineage.has_meanings(index, result, name, edition) }
+  claim if succeeds and direction == :forward { lineage.has_every_part(index, result, edition) }
 
   // It adds nothing to those but their parts.
   claim if succeeds {

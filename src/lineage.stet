@@ -70,7 +70,7 @@ spec fn shares_name(index: Index, earlier: NameId, later: NameId, revision: Revi
   }
 }
 
-spec fn has_every_part(index: Index, species: Set<NameId>, edition: Edition) -> Bool {
+pub spec fn has_every_part(index: Index, species: Set<NameId>, edition: Edition) -> Bool {
   every whole in species {
     every part: NameId {
       if moves_part(index, whole, part, edition) { species.has(part) }

@@ -42,55 +42,53 @@ spec fn are_joined(steps: [Step]) -> Bool {
   }
 }
 
-// Whether going from one species to the next, by any choice of successors, can lead from the label
-// in edition `start` to this name. Going back, the choice is among predecessors.
-pub spec fn descends(
-  index: Index,
-  label: NameId,
-  start: Edition,
-  name: NameId,
-  edition: Edition,
-) -> Bool {
-  decreases (Int(edition) - start).abs()
+// Where a trace begins. `is_after_label` is whether the edition came out after the label's year.
+pub data Origin { label: NameId, edition: Edition, is_after_label: Bool }
 
-  if edition == start { return lineage.stands_for(index, label, name, start) }
+// Whether going from one species to the next, by any choice of successors, can lead from the label
+// to this name. Going back, the choice is among predecessors. Every split that's later than the
+// label counts, even one in the edition that the trace starts from.
+pub spec fn descends(index: Index, origin: Origin, name: NameId, edition: Edition) -> Bool {
+  decreases (Int(edition) - origin.edition).abs()
+
+  if edition == origin.edition {
+    return lineage.stands_for(index, origin.label, name, edition)
+      or origin.is_after_label
+        and crossing.listed_as(index, origin.label, edition, :forward) returns found
+        and found.has(name)
+  }
+
   any was: NameId {
-    if edition > start {
-      descends(index, label, start, was, edition - 1)
+    if edition > origin.edition {
+      descends(index, origin, was, edition - 1)
         and gives_way(index, was, name, Revision { earlier: edition - 1, later: edition }, :forward)
     } else {
-      descends(index, label, start, was, edition + 1)
+      descends(index, origin, was, edition + 1)
         and gives_way(index, was, name, Revision { earlier: edition, later: edition + 1 }, :back)
     }
   }
 }
 
 // Whether the label has more than one descendant in the edition.
-pub spec fn is_divided(index: Index, label: NameId, start: Edition, edition: Edition) -> Bool {
+pub spec fn is_divided(index: Index, origin: Origin, edition: Edition) -> Bool {
   any one: NameId {
     any other: NameId {
       one != other
-        and descends(index, label, start, one, edition)
-        and descends(index, label, start, other, edition)
+        and descends(index, origin, one, edition)
+        and descends(index, origin, other, edition)
     }
   }
 }
 
 // Whether a trace that has come as far as this edition has every descendant, and has been marked if
 // there were several in any edition on the way.
-pub spec fn Trace.is_complete(
-  self,
-  index: Index,
-  label: NameId,
-  start: Edition,
-  edition: Edition,
-) -> Bool {
+pub spec fn Trace.is_complete(self, index: Index, origin: Origin, edition: Edition) -> Bool {
   (every name: NameId {
-    if descends(index, label, start, name, edition) { @names.has(name) }
+    if descends(index, origin, name, edition) { @names.has(name) }
   })
     and every passed: Edition {
-      if (start <= passed <= edition or edition <= passed <= start)
-          and is_divided(index, label, start, passed) {
+      if (origin.edition <= passed <= edition or edition <= passed <= origin.edition)
+          and is_divided(index, origin, passed) {
         not @doubts.is_empty()
       }
     }
@@ -115,7 +113,9 @@ pub fn edition_in_force(years: [Year], year: Year) -> Int? {
 pub fn follow(index: Index, label: NameId, year: Year, wanted: Edition) -> Trace fails Damaged {
   // A split gives every successor, and is marked for a curator even if it's undone later.
   claim if succeeds {
-    result.is_complete(index, label, starting_edition(index, label, year), wanted)
+    edition = starting_edition(index, label, year)
+    is_after_label = index.years()[edition] > year
+    result.is_complete(index, Origin { label, edition, is_after_label }, wanted)
   }
 
   // Whatever came between, nothing is missed that the wanted edition itself lists the label as.
@@ -130,13 +130,14 @@ pub fn follow(index: Index, label: NameId, year: Year, wanted: Edition) -> Trace
   }
 
   start = starting_edition(index, label, year)
+  spec origin = Origin { label, edition: start, is_after_label: index.years()[start] > year }
   is_labels_edition = edition_in_force(index.years(), year) == Int(start)
   var trace = Trace.start(index, label, start, is_labels_edition)
   var at = start
   while at != wanted {
     invariant start <= at <= wanted or wanted <= at <= start
     invariant trace.has_true_steps(index) and trace.steps[0].name == label
-    invariant trace.is_complete(index, label, start, at)
+    invariant trace.is_complete(index, origin, at)
     invariant lineage.are_accepted(index, trace.names, at)
     invariant lineage.has_meanings(index, trace.names, label, at)
 
