@@ -19,5 +19,5 @@
 - `pack` refuses the first bad row that it finds, with its file and line. A row is bad if it's repeated, isn't UTF-8, has a control character or a stray space, links a name to itself, gives a name a second parent, makes an accepted name a synonym, or puts a group inside itself.
 - `pack` replaces only an index or an empty file. To add an edition, pack them all again.
 - `list` and `--to` take the exact year of an edition. A label's year may be any from 1 to 9999.
-- If the label's own edition doesn't have its name, the trace starts from the latest earlier edition that does, or else from the first later one.
+- If the label's own edition doesn't have its name, the trace starts from the latest earlier edition that does, or else from the first later one. That one's `partly` rows then count, since they're later than the label.
 - Moving a species to another group, with no change of name, isn't a step. An answer shows its groups in the edition that was asked for.

@@ -69,7 +69,13 @@ pub fn starting_edition(lists: [Checklist], label: Int, from: Int) -> Int {
 // Returns the names that fit, and whether they're marked for a curator.
 pub fn expected(lists: [Checklist], label: Int, from: Int, to: Int) -> (List<Text>, Bool) {
   var at = starting_edition(lists, label, from)
-  var fitting = species_for(lists[at], label), trail = fitting + [label]
+  var fitting = if at > from {
+    species_and_parts(lists[at], label)
+  } else {
+    species_for(lists[at], label)
+  }
+
+  var trail = fitting + [label]
   var is_marked = at != from or fitting.size != 1
   while at != to {
     next = if at < to { at + 1 } else { at - 1 }

@@ -74,13 +74,21 @@ fn is_tied(lists: [Checklist], at: Int, name: Int, next: Int, other: Int) -> Boo
 
 fn check_steps(lists: [Checklist], label: Int, from: Int, to: Int, printed: PrintedReport) {
   var at = model.starting_edition(lists, label, from)
-  var fitting = species_for(lists[at], label), trail = fitting + [label]
+  var fitting = species_for(lists[at], label)
   expect printed.steps[0]
     == if model.is_accepted(lists[at], label) {
       PrintedStep { edition: at, name: label, words: "is accepted", names: [] }
     } else {
       PrintedStep { edition: at, name: label, words: "is a synonym of", names: fitting }
     }
+
+  // If the edition is later than the label, a second step adds the parts that it moves.
+  var unread = copy printed.steps[1..]
+  if at > from and species_and_parts(lists[at], label) != fitting {
+    fitting = species_and_parts(lists[at], label)
+    expect unread.remove(0)
+      == PrintedStep { edition: at, name: label, words: "is listed as", names: fitting }
+  }
 
   var marks = List<Text>()
   if at != from {
@@ -91,7 +99,7 @@ fn check_steps(lists: [Checklist], label: Int, from: Int, to: Int, printed: Prin
     marks.push("the species is split in the {1900 + at} edition")
   }
 
-  var unread = copy printed.steps[1..]
+  var trail = fitting + [label]
   while at != to {
     next = if at < to { at + 1 } else { at - 1 }
 

@@ -130,9 +130,9 @@ pub fn follow(index: Index, label: NameId, year: Year, wanted: Edition) -> Trace
   }
 
   start = starting_edition(index, label, year)
-  spec origin = Origin { label, edition: start, is_after_label: index.years()[start] > year }
-  is_labels_edition = edition_in_force(index.years(), year) == Int(start)
-  var trace = Trace.start(index, label, start, is_labels_edition)
+  years = index.years()
+  origin = Origin { label, edition: start, is_after_label: years[start] > year }
+  var trace = Trace.start(index, origin, edition_in_force(years, year) == Int(start))
   var at = start
   while at != wanted {
     invariant start <= at <= wanted or wanted <= at <= start
@@ -156,6 +156,8 @@ pub fn follow(index: Index, label: NameId, year: Year, wanted: Edition) -> Trace
 // Returns the latest edition that had come out by the year and lists the name, or else the first
 // that lists it.
 pub fn starting_edition(index: Index, name: NameId, year: Year) -> Edition fails Damaged {
+  claim if succeeds { result < index.years().size }
+
   // It's the label's own edition whenever that has the name.
   claim if succeeds
       and edition_in_force(index.years(), year) is some(own)
@@ -179,27 +181,49 @@ pub fn starting_edition(index: Index, name: NameId, year: Year) -> Edition fails
   nearest else fail Damaged {}  // A name only gets into the index by being listed.
 }
 
-fn Trace.start(index: Index, label: NameId, edition: Edition, is_labels_edition: Bool) -> Trace
-    fails Damaged {
+fn Trace.start(index: Index, origin: Origin, is_labels_edition: Bool) -> Trace fails Damaged {
   claim if succeeds and not is_labels_edition { result.doubts.has(:label_unlisted) }
   claim if succeeds {
-    result.has_true_steps(index) and result.steps[0].name == label
+    result.has_true_steps(index) and result.steps[0].name == origin.label
   }
 
   claim if succeeds and is_labels_edition and result.names.size == 1 { result.doubts.is_empty() }
+  claim if succeeds { lineage.are_accepted(index, result.names, origin.edition) }
   claim if succeeds {
     every name: NameId {
-      result.names.has(name) == lineage.stands_for(index, label, name, edition)
+      result.names.has(name) == descends(index, origin, name, origin.edition)
     }
   }
 
+  (label, edition) = (origin.label, origin.edition)
   accepted = lineage.accepted_for(index, label, edition)
-  names = Set.of(accepted)
+  change: Change = if accepted == [label] { :accepted } else { :synonym }
+  var names = Set.of(accepted)
+  var steps: List<Step> = [Step { edition, name: label, change, names: accepted }]
+
+  // Any part that this edition moves away was still in the species when the label was written.
+  if origin.is_after_label {
+    take_up(index, label, edition, :forward, edit names, edit steps)
+  }
+
   var doubts: List<Doubt> = if is_labels_edition { [] } else { [:label_unlisted] }
   if doubt_about(1, names.size, edition) is some(doubt) { doubts.push(doubt) }
-  change: Change = if accepted == [label] { :accepted } else { :synonym }
-  step = Step { edition, name: label, change, names: accepted }
-  Trace { names, steps: [step], doubts, trail: Set.of([label]).union(names) }
+  Trace { names, steps, doubts, trail: Set.of([label]).union(names) }
+}
+
+// Adds what the edition lists the name as, with a step if any of that is new.
+fn take_up(
+  index: Index,
+  name: NameId,
+  edition: Edition,
+  direction: Direction,
+  edit reached: Set<NameId>,
+  edit steps: List<Step>,
+) fails Damaged {
+  names = crossing.listed_as(index, name, edition, direction)
+  if reached.has_all(names) { return }
+  reached.add_all(names)
+  steps.push(Step { edition, name, change: :relisted, names: names.into_list() })
 }
 
 // Given how many names fitted before this edition and how many fit in it, says what's newly unsure.
@@ -271,10 +295,7 @@ fn Trace.cross(edit self, index: Index, revision: Revision, direction: Direction
     invariant _rest.has(@steps[0].name)
       or lineage.has_meanings(index, reached, @steps[0].name, edition)
 
-    names = crossing.listed_as(index, name, edition, direction)
-    if reached.has_all(names) { continue }
-    reached.add_all(names)
-    @steps.push(Step { edition, name, change: :relisted, names: names.into_list() })
+    take_up(index, name, edition, direction, edit reached, edit @steps)
   }
 
   if doubt_about(@names.size, reached.size, edition) is some(doubt) { @doubts.push(doubt) }
