@@ -155,6 +155,25 @@ test "a split gives every successor, a mark and exit code 3" with scenarios {
   })
 }
 
+test "going back through a merger gives each species, and a mark that calls it a merger"
+    with scenarios {
+  with_foxes(() => {
+    expect run_command("trace foxes 'Vulpina alba' 1970 --to 1905") == CommandResult {
+      exit_code: 3,
+      stdout: """
+        Vulpina alba Holt, 1850, on a label of 1970
+          1965  Vulpina alba Holt, 1850 is accepted
+          1930  Vulpina alba Holt, 1850 was divided among Vulpina alba Holt, 1850; Vulpina nivea Oakes, 1888
+        In the 1905 edition:
+          Vulpina alba Holt, 1850  [Fenridae > Vulpina]
+          Vulpina nivea Oakes, 1888  [Fenridae > Vulpina]
+        CURATOR: the species is a merger of several that the 1930 edition keeps apart
+
+        """,
+    }
+  })
+}
+
 test "a label with no author is traced once for each author of its name" with scenarios {
   holt = """
     Vulpina minor Holt, 1850, on a label of 1930
