@@ -71,6 +71,9 @@ spec fn Step.is_one_other(self, index: Index, direction: Direction, is_shared: B
 
 pub type Direction = forward | back
 
+// Returns the edition that's left.
+pub fn Direction.start_of(self, revision: Revision) -> Edition { @opposite().end_of(revision) }
+
 // Returns the edition that's reached.
 pub fn Direction.end_of(self, revision: Revision) -> Edition {
   if self == :forward { revision.later } else { revision.earlier }

@@ -15,6 +15,16 @@ pub type Doubt =
   | several(Edition)  // More names fit in this edition than before.
   | no_name(Edition)  // No name fits in this edition.
 
+// Whether a trace from one edition to another could have met this. A split is only met at the start
+// or going forward.
+spec fn Doubt.is_on_way(self, from: Edition, to: Edition) -> Bool {
+  match self {
+    :label_unlisted => true
+    :several(edition) => edition == from or from < edition <= to
+    :no_name(edition) => from <= edition <= to or to <= edition <= from
+  }
+}
+
 // `names` are the accepted names that fit in the last edition reached.
 pub type Trace {
   pub readonly names: Set<NameId>,
@@ -118,6 +128,13 @@ pub fn follow(index: Index, label: NameId, year: Year, wanted: Edition) -> Trace
     result.is_complete(index, Origin { label, edition, is_after_label }, wanted)
   }
 
+  // No mark blames an edition that wasn't on the way, or takes a merger for a split.
+  claim if succeeds {
+    every doubt in result.doubts {
+      doubt.is_on_way(starting_edition(index, label, year), wanted)
+    }
+  }
+
   // Whatever came between, nothing is missed that the wanted edition itself lists the label as.
   claim if succeeds { lineage.has_meanings(index, result.names, label, wanted) }
 
@@ -138,6 +155,7 @@ pub fn follow(index: Index, label: NameId, year: Year, wanted: Edition) -> Trace
     invariant start <= at <= wanted or wanted <= at <= start
     invariant trace.has_true_steps(index) and trace.steps[0].name == label
     invariant trace.is_complete(index, origin, at)
+    invariant every doubt in trace.doubts { doubt.is_on_way(start, at) }
     invariant lineage.are_accepted(index, trace.names, at)
     invariant lineage.has_meanings(index, trace.names, label, at)
 
@@ -188,6 +206,10 @@ fn Trace.start(index: Index, origin: Origin, is_labels_edition: Bool) -> Trace f
   }
 
   claim if succeeds and is_labels_edition and result.names.size == 1 { result.doubts.is_empty() }
+  claim if succeeds {
+    every doubt in result.doubts { doubt.is_on_way(origin.edition, origin.edition) }
+  }
+
   claim if succeeds { lineage.are_accepted(index, result.names, origin.edition) }
   claim if succeeds {
     every name: NameId {
@@ -268,6 +290,13 @@ fn Trace.cross(edit self, index: Index, revision: Revision, direction: Direction
 
   // A mark is never taken off, even if the parts of a split come together again.
   claim @doubts.size >= old @doubts.size
+
+  // A new mark is about this crossing.
+  claim every doubt in @doubts {
+    (old @doubts).has(doubt)
+      or doubt.is_on_way(direction.start_of(revision), direction.end_of(revision))
+        and doubt != :several(direction.start_of(revision))
+  }
 
   // An edition in which one name fits adds no mark.
   claim if succeeds and @names.size == 1 { @doubts == old @doubts }
