@@ -123,7 +123,9 @@ table change_text(change: Change) -> Str {
 fn doubt_text(doubt: Doubt, years: [Year], label_year: Year) -> Text {
   match doubt {
     :label_unlisted => "the checklist didn't have this name in {label_year}"
-    :several(edition) => "the species is split in the {years[edition]} edition"
+    :split(edition) => "the species is split in the {years[edition]} edition"
+    :merger(edition) =>
+      "the species is a merger of several that the {years[edition]} edition keeps apart"
     :no_name(edition) => "the species has no name in the {years[edition]} edition"
   }
 }

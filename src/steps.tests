@@ -128,7 +128,13 @@ fn check_steps(lists: [Checklist], label: Int, from: Int, to: Int, printed: Prin
     count_before = fitting.size
     fitting = those(n => reached.has(n))
     if fitting.size > 1 and fitting.size > count_before {
-      marks.push("the species is split in the {1900 + next} edition")
+      marks.push(
+        if next > at {
+          "the species is split in the {1900 + next} edition"
+        } else {
+          "the species is a merger of several that the {1900 + next} edition keeps apart"
+        }
+      )
     } else if fitting.is_empty() and count_before > 0 {
       marks.push("the species has no name in the {1900 + next} edition")
     }

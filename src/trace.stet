@@ -12,15 +12,17 @@ import ./span { Edition }
 // Why a curator has to look at the specimen.
 pub type Doubt =
   | label_unlisted    // The checklist of the label's year doesn't have the name.
-  | several(Edition)  // More names fit in this edition than before.
+  | split(Edition)    // More names fit in this edition than before.
+  | merger(Edition)   // Going back, more names fit in this edition than in the one after it.
   | no_name(Edition)  // No name fits in this edition.
 
 // Whether a trace from one edition to another could have met this. A split is only met at the start
-// or going forward.
+// or going forward, and a merger only going back.
 spec fn Doubt.is_on_way(self, from: Edition, to: Edition) -> Bool {
   match self {
     :label_unlisted => true
-    :several(edition) => edition == from or from < edition <= to
+    :split(edition) => edition == from or from < edition <= to
+    :merger(edition) => to <= edition < from
     :no_name(edition) => from <= edition <= to or to <= edition <= from
   }
 }
@@ -229,7 +231,7 @@ fn Trace.start(index: Index, origin: Origin, is_labels_edition: Bool) -> Trace f
   }
 
   var doubts: List<Doubt> = if is_labels_edition { [] } else { [:label_unlisted] }
-  if doubt_about(1, names.size, edition) is some(doubt) { doubts.push(doubt) }
+  if doubt_about(1, names.size, edition, :forward) is some(doubt) { doubts.push(doubt) }
   Trace { names, steps, doubts, trail: Set.of([label]).union(names) }
 }
 
@@ -242,6 +244,20 @@ fn take_up(
   edit reached: Set<NameId>,
   edit steps: List<Step>,
 ) fails Damaged {
+  claim (old steps).is_prefix_of(steps) and reached.has_all(old reached)
+  claim every at in old steps.size..steps.size {
+    steps[at].name == name and steps[at].is_true(index)
+  }
+
+  claim every each in reached {
+    (old reached).has(each) or any at in old steps.size..steps.size { steps[at].names.has(each) }
+  }
+
+  claim if succeeds { lineage.has_meanings(index, reached, name, edition) }
+  claim if lineage.are_accepted(index, old reached, edition) {
+    lineage.are_accepted(index, reached, edition)
+  }
+
   names = crossing.listed_as(index, name, edition, direction)
   if reached.has_all(names) { return }
   reached.add_all(names)
@@ -249,8 +265,11 @@ fn take_up(
 }
 
 // Given how many names fitted before this edition and how many fit in it, says what's newly unsure.
-fn doubt_about(before: Size, now: Size, edition: Edition) -> Doubt? {
-  if now > max(before, 1) { return :several(edition) }
+fn doubt_about(before: Size, now: Size, edition: Edition, direction: Direction) -> Doubt? {
+  if now > max(before, 1) {
+    return if direction == :forward { :split(edition) } else { :merger(edition) }
+  }
+
   if now == 0 and before > 0 { return :no_name(edition) }
   none
 }
@@ -295,7 +314,7 @@ fn Trace.cross(edit self, index: Index, revision: Revision, direction: Direction
   claim every doubt in @doubts {
     (old @doubts).has(doubt)
       or doubt.is_on_way(direction.start_of(revision), direction.end_of(revision))
-        and doubt != :several(direction.start_of(revision))
+        and doubt != :split(direction.start_of(revision))
   }
 
   // An edition in which one name fits adds no mark.
@@ -327,7 +346,10 @@ fn Trace.cross(edit self, index: Index, revision: Revision, direction: Direction
     take_up(index, name, edition, direction, edit reached, edit @steps)
   }
 
-  if doubt_about(@names.size, reached.size, edition) is some(doubt) { @doubts.push(doubt) }
+  if doubt_about(@names.size, reached.size, edition, direction) is some(doubt) {
+    @doubts.push(doubt)
+  }
+
   @trail.add_all(reached)
   @names = reached
 }

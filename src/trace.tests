@@ -25,14 +25,14 @@ test "a name is followed through a renaming and a merger, though its synonyms ar
   expect traced(editions, "c", 2020, 0) == Outcome {
     names: "a c",
     steps: "4 c accepted (c), 2 c merged_from (b c), 0 b renamed_from (a)",
-    doubts: [:several(2)],
+    doubts: [:merger(2)],
   }
 }
 
 test "a split applies to the labels from before it" {
   editions: List<Str> = ["a", "a; b; a partly b", "a; b"]
   expect traced(editions, "a", 1909, 2)
-    == Outcome { names: "a b", steps: "0 a accepted (a), 1 a split (a b)", doubts: [:several(1)] }
+    == Outcome { names: "a b", steps: "0 a accepted (a), 1 a split (a b)", doubts: [:split(1)] }
   expect traced(editions, "a", 1910, 2) == Outcome { names: "a", steps: "1 a accepted (a)" }
   expect traced(editions, "b", 1920, 0)
     == Outcome { names: "a", steps: "2 b accepted (b), 0 b split_from (a)" }
@@ -40,12 +40,12 @@ test "a split applies to the labels from before it" {
 
 test "a split that's undone is still marked" {
   outcome = traced(["a", "a; b; a partly b", "a; b synonym-of a"], "a", 1900, 2)
-  expect outcome.names == "a" and outcome.doubts == [:several(1)]
+  expect outcome.names == "a" and outcome.doubts == [:split(1)]
 }
 
 test "a label with a name that was already divided gives each part" {
   expect traced(["b; c; a synonym-of b; a synonym-of c"], "a", 1900, 0)
-    == Outcome { names: "b c", steps: "0 a synonym (b c)", doubts: [:several(0)] }
+    == Outcome { names: "b c", steps: "0 a synonym (b c)", doubts: [:split(0)] }
 }
 
 test "a successor that's only added to a divided name later is found" {
@@ -82,7 +82,7 @@ test "a split applies to an older label, even in the first edition that has its 
   expect traced(["a; b; a partly b"], "a", 1895, 0) == Outcome {
     names: "a b",
     steps: "0 a accepted (a), 0 a relisted (a b)",
-    doubts: [:label_unlisted, :several(0)],
+    doubts: [:label_unlisted, :split(0)],
   }
 
   expect traced(["", "a; b; a partly b", "a; c; b synonym-of c"], "a", 1905, 2).names == "a c"
