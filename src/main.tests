@@ -230,6 +230,28 @@ test "a name that the checklist lacked at either end is marked" with scenarios {
   })
 }
 
+test "a name that the earlier edition divides wasn't accepted there, but was listed"
+    with scenarios {
+  with_foxes(() => {
+    divided = edition(1900, "Bb; Cc; Aa synonym-of Bb; Aa synonym-of Cc")
+    write_file("restored", index_file([divided, edition(1910, "Aa")]))
+    expect run_command("trace restored Aa 1910 --to 1900") == CommandResult {
+      exit_code: 3,
+      stdout: """
+        Aa Holt, on a label of 1910
+          1910  Aa Holt is accepted
+          1900  Aa Holt wasn't accepted
+          1900  Aa Holt is listed as Bb Holt; Cc Holt
+        In the 1900 edition:
+          Bb Holt
+          Cc Holt
+        CURATOR: the species is a merger of several that the 1900 edition keeps apart
+
+        """,
+    }
+  })
+}
+
 test "an unknown name, author or edition is refused" with scenarios {
   with_foxes(() => {
     expect run_command("trace foxes 'Canella alba' 1912")
