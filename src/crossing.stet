@@ -41,7 +41,7 @@ pub spec fn Step.is_true(self, index: Index) -> Bool {
     :renamed_from => @lists_neighbors(index, :back) and @is_one_other(index, :back, false)
     :split_from => @lists_neighbors(index, :back) and @is_one_other(index, :back, true)
     :merged_from => @lists_neighbors(index, :back) and @names.size > 1
-    :not_yet_listed => @lists_neighbors(index, :back) and @names.is_empty()
+    :not_yet_listed => @lists_neighbors(index, :back) and @names.is_empty() and @has_rows(index, false)
     :relisted => any direction: Direction {
       listed_as(index, @name, @edition, direction) returns found and @names == found.keys()
     }
@@ -52,6 +52,10 @@ spec fn Step.lists_meanings(self, index: Index) -> Bool {
   every name: NameId {
     @names.has(name) == lineage.stands_for(index, @name, name, @edition)
   }
+}
+
+spec fn Step.has_rows(self, index: Index, is_listed: Bool) -> Bool {
+  index.links_from(@name, @edition) returns links and links.is_empty() != is_listed
 }
 
 spec fn Step.lists_neighbors(self, index: Index, direction: Direction) -> Bool {

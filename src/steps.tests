@@ -73,6 +73,13 @@ fn is_tied(lists: [Checklist], at: Int, name: Int, next: Int, other: Int) -> Boo
 }
 
 fn check_steps(lists: [Checklist], label: Int, from: Int, to: Int, printed: PrintedReport) {
+  // Whatever the rules for ties are, a step never denies a row that the edition has.
+  for step in printed.steps {
+    if step.words == "is dropped" or step.words == "wasn't listed" {
+      expect species_for(lists[step.edition], step.name) == []
+    }
+  }
+
   var at = model.starting_edition(lists, label, from)
   var fitting = species_for(lists[at], label)
   expect printed.steps[0]
