@@ -21,6 +21,7 @@ pub type Change =
   | split_from
   | merged_from
   | not_yet_listed
+  | not_yet_accepted
   // a name from earlier in the trace leads somewhere new
   | relisted
 
@@ -41,7 +42,10 @@ pub spec fn Step.is_true(self, index: Index) -> Bool {
     :renamed_from => @lists_neighbors(index, :back) and @is_one_other(index, :back, false)
     :split_from => @lists_neighbors(index, :back) and @is_one_other(index, :back, true)
     :merged_from => @lists_neighbors(index, :back) and @names.size > 1
-    :not_yet_listed => @lists_neighbors(index, :back) and @names.is_empty() and @has_rows(index, false)
+    :not_yet_listed =>
+      @lists_neighbors(index, :back) and @names.is_empty() and @has_rows(index, false)
+    :not_yet_accepted =>
+      @lists_neighbors(index, :back) and @names.is_empty() and @has_rows(index, true)
     :relisted => any direction: Direction {
       listed_as(index, @name, @edition, direction) returns found and @names == found.keys()
     }
@@ -151,8 +155,9 @@ pub fn step_for(index: Index, name: NameId, revision: Revision, direction: Direc
   names = neighbors(index, name, revision, direction).into_list()
   if names == [name] { return none }
   is_shared = names is [only] and neighbors(index, only, revision, direction.opposite()).size > 1
-  change = change_of(direction, names.size, is_shared)
-  Step { edition: direction.end_of(revision), name, change, names }
+  edition = direction.end_of(revision)
+  is_listed = not index.links_from(name, edition).is_empty()
+  Step { edition, name, change: change_of(direction, names.size, is_shared, is_listed), names }
 }
 
 // Returns the species that a name stands for in the edition, and going forward, their parts too.
@@ -175,14 +180,16 @@ pub fn listed_as(index: Index, name: NameId, edition: Edition, direction: Direct
 }
 
 // `count` is how many names a species gives way to. `is_shared` is whether another species gives
-// way to the same one.
-table change_of(direction: Direction, count: Size, is_shared: Bool) -> Change {
-  :forward | 0 | _     => :dropped
-  :forward | 1 | false => :renamed
-  :forward | 1 | true  => :merged
-  :forward | _ | _     => :split
-  :back    | 0 | _     => :not_yet_listed
-  :back    | 1 | false => :renamed_from
-  :back    | 1 | true  => :split_from
-  :back    | _ | _     => :merged_from
+// way to the same one. `is_listed` is whether the edition that's reached has the species' own name,
+// which with no predecessor can only be as a synonym of several.
+table change_of(direction: Direction, count: Size, is_shared: Bool, is_listed: Bool) -> Change {
+  :forward | 0 | _     | _     => :dropped
+  :forward | 1 | false | _     => :renamed
+  :forward | 1 | true  | _     => :merged
+  :forward | _ | _     | _     => :split
+  :back    | 0 | _     | false => :not_yet_listed
+  :back    | 0 | _     | true  => :not_yet_accepted
+  :back    | 1 | false | _     => :renamed_from
+  :back    | 1 | true  | _     => :split_from
+  :back    | _ | _     | _     => :merged_from
 }

@@ -55,7 +55,8 @@ fn expected_step(lists: [Checklist], name: Int, at: Int, next: Int) -> PrintedSt
   if names == [name] { return none }
   has_company = those(n => n != name and names.any(to => is_tied(lists, at, n, next, to))).size > 0
   (forward, back) = match names.size {
-    0 => ("is dropped", "wasn't listed")
+    0 if species_for(lists[next], name).is_empty() => ("is dropped", "wasn't listed")
+    0 => ("is dropped", "wasn't accepted")
     1 if has_company => ("is merged into", "was part of")
     1 => ("is renamed", "was called")
     else => ("is split into", "was divided among")
@@ -77,6 +78,10 @@ fn check_steps(lists: [Checklist], label: Int, from: Int, to: Int, printed: Prin
   for step in printed.steps {
     if step.words == "is dropped" or step.words == "wasn't listed" {
       expect species_for(lists[step.edition], step.name) == []
+    }
+
+    if step.words == "wasn't accepted" {
+      expect not model.is_accepted(lists[step.edition], step.name)
     }
   }
 
