@@ -68,6 +68,18 @@ test "a name that's left out is taken up when it comes back" {
   }
 }
 
+test "a split or a merger is found though an edition between leaves the synonym out" {
+  split = traced(["a; x synonym-of a", "a", "a; x"], "a", 1900, 2)
+  expect split.names == "a x" and split.doubts == [:split(2)]
+
+  moved =
+    traced(["a; c; x synonym-of a", "b; c; a synonym-of b", "b; c; x synonym-of c"], "a", 1900, 2)
+  expect moved.names == "b c" and moved.doubts == [:split(2)]
+
+  merged = traced(["a; x", "a", "a; x synonym-of a"], "a", 1920, 0)
+  expect merged.names == "a x" and merged.doubts == [:merger(0)]
+}
+
 test "a label that its year's checklist doesn't have starts from the nearest that does" {
   editions: List<Str> = ["a", "b; a synonym-of b", "b", "b; c; a synonym-of b"]
   expect traced(editions, "a", 1899, 0)
