@@ -1,7 +1,7 @@
 // Compares a trace with a plain model of README.md's rules, which works on whole editions. The
 // editions here are arbitrary, and needn't make sense as a history.
 import ./checklist { Year }
-import ./index
+import ./index { Index }
 import ./samples { edition, id_of, index_file, short_form }
 import ./span { Edition }
 import ./trace
@@ -110,4 +110,29 @@ test "every trace agrees with the model" (lists: [Checklist; 5]) {
       }
     }
   }
+}
+
+// This doesn't use the rules for a trace. An edition that says nothing of a name changes nothing.
+test "two species that a name joins are found from each other, whoever leaves it out between" (
+  lists: [Checklist; 4],
+) {
+  file = index_of(lists)
+  packed = index.open(file)
+  for name in 0..names.size {
+    listings = List.filled_by(lists.size, e => e).filter(e => species_for(lists[e], name).size > 0)
+    for i in 1..listings.size {
+      (earlier, later) = (listings[i - 1], listings[i])
+      [was] = species_for(lists[earlier], name) else continue
+      for now in species_and_parts(lists[later], name) {
+        expect is_found(packed, was, earlier, now, later)
+        expect is_found(packed, now, later, was, earlier)
+      }
+    }
+  }
+}
+
+fn is_found(packed: Index, label: Int, from: Int, answer: Int, to: Int) -> Bool {
+  id = id_of(packed, names[label]) else panic("an accepted name is listed")
+  traced = trace.follow(packed, id, Year(1900 + from), Edition(to))
+  traced.names.any(found => short_form(packed, found) == names[answer])
 }
