@@ -24,8 +24,10 @@ pub type Change =
   | not_yet_accepted
   // a name from earlier in the trace leads somewhere new
   | relisted
+  // a species has a name that's left out of the next edition
+  | tied
 
-// On reaching `edition`, `name` gave way to `names`.
+// On reaching `edition`, `name` gave way to `names`, or if it's `tied`, had that name there.
 pub data Step { edition: Edition, name: NameId, change: Change, names: List<NameId> }
 
 // Whether the step's word and its names say what the index does.
@@ -48,6 +50,9 @@ pub spec fn Step.is_true(self, index: Index) -> Bool {
       @lists_neighbors(index, :back) and @names.is_empty() and @has_rows(index, true)
     :relisted => any direction: Direction {
       listed_as(index, @name, @edition, direction) returns found and @names == found.keys()
+    }
+    :tied => @names is [only] and any direction: Direction {
+      ties_of(index, @name, @edition, direction) returns ties and ties.has(only)
     }
   }
 }
@@ -156,7 +161,7 @@ pub fn step_for(index: Index, name: NameId, revision: Revision, direction: Direc
   if names == [name] { return none }
   is_shared = names is [only] and neighbors(index, only, revision, direction.opposite()).size > 1
   edition = direction.end_of(revision)
-  is_listed = not index.links_from(name, edition).is_empty()
+  is_listed = lineage.is_listed(index, name, edition)
   Step { edition, name, change: change_of(direction, names.size, is_shared, is_listed), names }
 }
 
@@ -177,6 +182,27 @@ pub fn listed_as(index: Index, name: NameId, edition: Edition, direction: Direct
 
   names = Set.of(lineage.accepted_for(index, name, edition))
   if direction == :forward { lineage.with_parts(index, names, edition) } else { names }
+}
+
+// Returns the names that tie a species to others in this direction.
+pub fn ties_of(
+  index: Index,
+  species: NameId,
+  edition: Edition,
+  direction: Direction,
+) -> List<NameId> fails Damaged {
+  match direction {
+    :forward => lineage.names_given(index, species, edition)
+    :back => lineage.names_taken(index, species, edition)
+  }
+}
+
+// Returns the species in this edition that such a name leads to. It leads back to none if the
+// edition divides it.
+pub fn tied_by(index: Index, name: NameId, edition: Edition, direction: Direction) -> Set<NameId>
+    fails Damaged {
+  species = listed_as(index, name, edition, direction)
+  if direction == :back and species.size > 1 { Set() } else { species }
 }
 
 // `count` is how many names a species gives way to. `is_shared` is whether another species gives

@@ -111,6 +111,10 @@ pub fn accepted_for(index: Index, name: NameId, edition: Edition) -> List<NameId
   })
 }
 
+pub fn is_listed(index: Index, name: NameId, edition: Edition) -> Bool fails Damaged {
+  not index.links_from(name, edition).is_empty()
+}
+
 // Returns the later edition's species that one of the earlier edition's has become.
 pub fn successors(index: Index, species: NameId, revision: Revision) -> Set<NameId> fails Damaged {
   // No successor is left out.
@@ -131,21 +135,12 @@ pub fn successors(index: Index, species: NameId, revision: Revision) -> Set<Name
   claim if succeeds { are_accepted(index, result, revision.later) }
 
   var found = Set<NameId>()
-  names = names_of(index, species, revision.earlier)
+  names = names_given(index, species, revision.earlier)
   for done, name in names {
     invariant every later in found { shares_name(index, species, later, revision) }
-    invariant every each in names[..done] {
-      every later: NameId {
-        if belongs_to(index, each, species, revision.earlier)
-            and stands_for(index, each, later, revision.later) {
-          found.has(later)
-        }
-      }
-    }
+    invariant every each in names[..done] { has_meanings(index, found, each, revision.later) }
 
-    if accepted_for(index, name, revision.earlier).size == 1 {
-      found.extend(accepted_for(index, name, revision.later))
-    }
+    found.extend(accepted_for(index, name, revision.later))
   }
 
   with_parts(index, found, revision.later)
@@ -197,6 +192,24 @@ spec fn only_stands_for(index: Index, name: NameId, species: NameId, edition: Ed
 spec fn took_name(index: Index, later: NameId, earlier: NameId, revision: Revision) -> Bool {
   names_of(index, later, revision.later) returns names
     and any name in names { only_stands_for(index, name, earlier, revision.earlier) }
+}
+
+// Returns the names by which a species carries on into a later edition.
+pub fn names_given(index: Index, species: NameId, edition: Edition) -> List<NameId> fails Damaged {
+  claim if succeeds {
+    every name: NameId {
+      result.has(name) == belongs_to(index, name, species, edition)
+    }
+  }
+
+  names_of(index, species, edition).filter(name => accepted_for(index, name, edition).size == 1)
+}
+
+// Returns the names by which a species carries on from an earlier edition.
+pub fn names_taken(index: Index, species: NameId, edition: Edition) -> List<NameId> fails Damaged {
+  var names = List<NameId>()
+  for whole in wholes_of(index, species, edition) { names.append(names_of(index, whole, edition)) }
+  names
 }
 
 // Returns the species, and those that the edition has moved parts of to it, directly or not.

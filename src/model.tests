@@ -61,6 +61,29 @@ pub fn carries_on(earlier: Checklist, from: Int, later: Checklist, to: Int) -> B
   those(n => species_for(earlier, n) == [from]).any(n => species_and_parts(later, n).has(to))
 }
 
+// Whether a name ties a species in one edition to one in another, earlier or later, when every
+// edition between them leaves that name out.
+pub fn is_tied_by(
+  lists: [Checklist],
+  name: Int,
+  at: Int,
+  species: Int,
+  next: Int,
+  other: Int,
+) -> Bool {
+  if next < at { return is_tied_by(lists, name, next, other, at, species) }
+  species_for(lists[at], name) == [species]
+    and lists[at + 1..next].all(list => species_for(list, name).is_empty())
+    and species_and_parts(lists[next], name).has(other)
+}
+
+// Returns what the species that have fitted, each with its edition, are tied to in this edition.
+pub fn tied_to(lists: [Checklist], fitted: [(Int, Int)], next: Int) -> List<Int> {
+  those(n => fitted.any(((at, was)) => {
+    those(name => is_tied_by(lists, name, at, was, next, n)).size > 0
+  }))
+}
+
 pub fn starting_edition(lists: [Checklist], label: Int, from: Int) -> Int {
   listings = List.filled_by(lists.size, e => e).filter(e => species_for(lists[e], label).size > 0)
   listings.last_where(e => e <= from) else listings[0]
@@ -75,18 +98,20 @@ pub fn expected(lists: [Checklist], label: Int, from: Int, to: Int) -> (List<Tex
     species_for(lists[at], label)
   }
 
-  var trail = fitting + [label]
+  var trail = fitting + [label], fitted = List<(Int, Int)>()
   var is_marked = at != from or fitting.size != 1
   while at != to {
     next = if at < to { at + 1 } else { at - 1 }
-    (here, there) = (lists[at], lists[next])
-    fitting = those(n => if next > at {
-      fitting.any(was => carries_on(here, was, there, n))
-        or trail.any(was => species_and_parts(there, was).has(n))
-    } else {
-      fitting.any(was => carries_on(there, n, here, was))
-        or trail.any(was => leads_to(there, was, n))
-    })
+    fitted.extend(fitting.map(was => (at, was)))
+    tied = tied_to(lists, fitted, next)
+    fitting = those(
+      n => tied.has(n)
+        or if next > at {
+          trail.any(was => species_and_parts(lists[next], was).has(n))
+        } else {
+          trail.any(was => leads_to(lists[next], was, n))
+        }
+    )
 
     trail.extend(fitting)
     if fitting.size != 1 { is_marked = true }

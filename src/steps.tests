@@ -73,6 +73,12 @@ fn is_tied(lists: [Checklist], at: Int, name: Int, next: Int, other: Int) -> Boo
   }
 }
 
+const tie_words = "is tied to the name"
+
+fn first_untied(steps: [PrintedStep]) -> PrintedStep? {
+  steps.first_where(step => step.words != tie_words)
+}
+
 fn check_steps(lists: [Checklist], label: Int, from: Int, to: Int, printed: PrintedReport) {
   // Whatever the rules for ties are, a step never denies a row that the edition has.
   for step in printed.steps {
@@ -111,7 +117,7 @@ fn check_steps(lists: [Checklist], label: Int, from: Int, to: Int, printed: Prin
     marks.push("the species is split in the {1900 + at} edition")
   }
 
-  var trail = fitting + [label]
+  var trail = fitting + [label], fitted = List<(Int, Int)>()
   while at != to {
     next = if at < to { at + 1 } else { at - 1 }
 
@@ -122,10 +128,22 @@ fn check_steps(lists: [Checklist], label: Int, from: Int, to: Int, printed: Prin
     var reached = fitting.filter(name => changes.all(step => step.name != name))
     for step in changes { reached.extend(step.names) }
 
-    // Any other step takes up a name that has fitted before, and has to add to the answer.
-    while unread.size > 0 and unread[0].edition == next {
+    // Any other step takes up a name that has fitted before, or that the step above it ties to one.
+    // It has to add to the answer.
+    fitted.extend(fitting.map(was => (at, was)))
+    while first_untied(unread)?.edition == next {
+      tie = if unread[0].words == tie_words { unread.remove(0) } else { none }
       step = unread.remove(0)
-      expect step.words == "is listed as" and trail.has(step.name)
+      expect step.words == "is listed as"
+      if tie is some(above) {
+        expect above.names == [step.name] and fitted.has((above.edition, above.name))
+        expect step.names.all(name => {
+          model.is_tied_by(lists, step.name, above.edition, above.name, next, name)
+        })
+      } else {
+        expect trail.has(step.name)
+      }
+
       expect step.names
         == if next > at {
           species_and_parts(lists[next], step.name)

@@ -27,12 +27,17 @@ spec fn Doubt.is_on_way(self, from: Edition, to: Edition) -> Bool {
   }
 }
 
+// The names that tied a species on the way to others, and that no edition has listed since. Each
+// has the step that says so, which is only shown if the name comes back and leads somewhere new.
+type LeftOut = Map<NameId, Step>
+
 // `names` are the accepted names that fit in the last edition reached.
 pub type Trace {
   pub readonly names: Set<NameId>,
   pub readonly steps: List<Step>,
   pub readonly doubts: List<Doubt>,
   trail: Set<NameId>,  // the label's name, and every name that has fitted since
+  left_out: LeftOut = Map(),
 }
   // Anything but exactly one name is marked for a curator.
   claim @names.size == 1 or not @doubts.is_empty()
@@ -41,6 +46,7 @@ pub type Trace {
   claim not @steps.is_empty() and are_joined(@steps)
   claim every name in @names { lead_to(@steps, name) }
   claim every name in @trail { name == @steps[0].name or lead_to(@steps, name) }
+  claim every name, step in @left_out { lead_to(@steps, step.name) and step.names.has(name) }
   // The label is looked up in every edition.
   claim @trail.has(@steps[0].name)
 
@@ -110,6 +116,10 @@ pub spec fn Trace.has_true_steps(self, index: Index) -> Bool {
   every step in @steps { step.is_true(index) }
 }
 
+spec fn are_true(index: Index, left_out: LeftOut) -> Bool {
+  every _, step in left_out { step.is_true(index) }
+}
+
 // Returns the latest edition that had come out by the year.
 pub fn edition_in_force(years: [Year], year: Year) -> Int? {
   claim (result is none) == every each in years { each > year }
@@ -156,6 +166,7 @@ pub fn follow(index: Index, label: NameId, year: Year, wanted: Edition) -> Trace
   while at != wanted {
     invariant start <= at <= wanted or wanted <= at <= start
     invariant trace.has_true_steps(index) and trace.steps[0].name == label
+    invariant are_true(index, trace.left_out)
     invariant trace.is_complete(index, origin, at)
     invariant every doubt in trace.doubts { doubt.is_on_way(start, at) }
     invariant lineage.are_accepted(index, trace.names, at)
@@ -195,13 +206,14 @@ pub fn starting_edition(index: Index, name: NameId, year: Year) -> Edition fails
 
     if number > near and nearest is not none { break }
     edition = Edition.of(number) else fail Damaged {}
-    if not index.links_from(name, edition).is_empty() { nearest = edition }
+    if lineage.is_listed(index, name, edition) { nearest = edition }
   }
 
   nearest else fail Damaged {}  // A name only gets into the index by being listed.
 }
 
 fn Trace.start(index: Index, origin: Origin, is_labels_edition: Bool) -> Trace fails Damaged {
+  claim if succeeds { result.left_out.is_empty() }
   claim if succeeds and not is_labels_edition { result.doubts.has(:label_unlisted) }
   claim if succeeds {
     result.has_true_steps(index) and result.steps[0].name == origin.label
@@ -296,7 +308,8 @@ spec fn Trace.is_followed_by(
 
 // Moves the trace to the neighboring edition.
 fn Trace.cross(edit self, index: Index, revision: Revision, direction: Direction) fails Damaged {
-  proved require revision.later == revision.earlier + 1
+  proved require revision.later == revision.earlier + 1 and are_true(index, @left_out)
+  claim if succeeds { are_true(index, @left_out) }
   claim if succeeds {
     (old self).is_followed_by(index, @steps, @names, revision, direction)
   }
@@ -346,10 +359,51 @@ fn Trace.cross(edit self, index: Index, revision: Revision, direction: Direction
     take_up(index, name, edition, direction, edit reached, edit @steps)
   }
 
+  // An edition that says nothing of a name doesn't cut the tie that it made.
+  var left_out = newly_left_out(index, @names, revision, direction)
+  for name, step in @left_out {
+    invariant (old self).is_followed_by(index, @steps, reached, revision, direction)
+    invariant every was in @names { has_neighbors(index, reached, was, revision, direction) }
+    invariant lineage.has_meanings(index, reached, @steps[0].name, edition)
+
+    if not lineage.is_listed(index, name, edition) {
+      left_out[name] = step
+    } else if not reached.has_all(crossing.tied_by(index, name, edition, direction)) {
+      @steps.push(step)
+      take_up(index, name, edition, direction, edit reached, edit @steps)
+    }
+  }
+
   if doubt_about(@names.size, reached.size, edition, direction) is some(doubt) {
     @doubts.push(doubt)
   }
 
   @trail.add_all(reached)
   @names = reached
+  @left_out = left_out
+}
+
+// Returns the names that tie these species to others, and that the edition reached doesn't list.
+fn newly_left_out(
+  index: Index,
+  names: Set<NameId>,
+  revision: Revision,
+  direction: Direction,
+) -> LeftOut fails Damaged {
+  claim if succeeds {
+    are_true(index, result)
+      and every name, step in result { names.has(step.name) and step.names.has(name) }
+  }
+
+  edition = direction.start_of(revision)
+  var left_out = Map<NameId, Step>()
+  for species in names {
+    for name in crossing.ties_of(index, species, edition, direction) {
+      if not lineage.is_listed(index, name, direction.end_of(revision)) {
+        left_out[name] = Step { edition, name: species, change: :tied, names: [name] }
+      }
+    }
+  }
+
+  left_out
 }

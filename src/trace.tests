@@ -69,8 +69,11 @@ test "a name that's left out is taken up when it comes back" {
 }
 
 test "a split or a merger is found though an edition between leaves the synonym out" {
-  split = traced(["a; x synonym-of a", "a", "a; x"], "a", 1900, 2)
-  expect split.names == "a x" and split.doubts == [:split(2)]
+  expect traced(["a; x synonym-of a", "a", "a; x"], "a", 1900, 2) == Outcome {
+    names: "a x",
+    steps: "0 a accepted (a), 0 a tied (x), 2 x relisted (x)",
+    doubts: [:split(2)],
+  }
 
   moved =
     traced(["a; c; x synonym-of a", "b; c; a synonym-of b", "b; c; x synonym-of c"], "a", 1900, 2)
@@ -78,6 +81,15 @@ test "a split or a merger is found though an edition between leaves the synonym 
 
   merged = traced(["a; x", "a", "a; x synonym-of a"], "a", 1920, 0)
   expect merged.names == "a x" and merged.doubts == [:merger(0)]
+}
+
+test "a synonym that's left out adds nothing if it comes back as it was, or never does" {
+  expect traced(["a; x synonym-of a", "a", each("a", "a; x synonym-of a")], "a", 1900, 2)
+    == Outcome { names: "a", steps: "0 a accepted (a)" }
+
+  // A divided name doesn't join the species that share it, with a gap or without.
+  divided = "a; b; x synonym-of a; x synonym-of b"
+  expect traced([divided, "a; b", divided], "a", each(1900, 1920), each(0, 2)).doubts == []
 }
 
 test "a label that its year's checklist doesn't have starts from the nearest that does" {
