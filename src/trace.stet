@@ -140,6 +140,13 @@ pub fn follow(index: Index, label: NameId, year: Year, wanted: Edition) -> Trace
     result.is_complete(index, Origin { label, edition, is_after_label }, wanted)
   }
 
+  // The first step is in the starting edition. If that isn't the label's own, the trace is marked.
+  claim if succeeds {
+    first = result.steps[0].edition
+    first == starting_edition(index, label, year)
+      and (edition_in_force(index.years(), year) == Int(first) or not result.doubts.is_empty())
+  }
+
   // No mark blames an edition that wasn't on the way, or takes a merger for a split.
   claim if succeeds {
     every doubt in result.doubts {
@@ -166,6 +173,8 @@ pub fn follow(index: Index, label: NameId, year: Year, wanted: Edition) -> Trace
   while at != wanted {
     invariant start <= at <= wanted or wanted <= at <= start
     invariant trace.has_true_steps(index) and trace.steps[0].name == label
+    invariant trace.steps[0].edition == start
+    invariant edition_in_force(years, year) == Int(start) or not trace.doubts.is_empty()
     invariant are_true(index, trace.left_out)
     invariant trace.is_complete(index, origin, at)
     invariant every doubt in trace.doubts { doubt.is_on_way(start, at) }
@@ -213,7 +222,10 @@ pub fn starting_edition(index: Index, name: NameId, year: Year) -> Edition fails
 }
 
 fn Trace.start(index: Index, origin: Origin, is_labels_edition: Bool) -> Trace fails Damaged {
-  claim if succeeds { result.left_out.is_empty() }
+  claim if succeeds {
+    result.steps[0].edition == origin.edition and result.left_out.is_empty()
+  }
+
   claim if succeeds and not is_labels_edition { result.doubts.has(:label_unlisted) }
   claim if succeeds {
     result.has_true_steps(index) and result.steps[0].name == origin.label
