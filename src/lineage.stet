@@ -160,25 +160,14 @@ pub fn predecessors(index: Index, species: NameId, revision: Revision) -> Set<Na
   claim if succeeds { are_accepted(index, result, revision.earlier) }
 
   var found = Set<NameId>()
-  wholes = wholes_of(index, species, revision.later)
-  for whole in wholes {
+  names = names_taken(index, species, revision.later)
+  for at, name in names {
     invariant every earlier: NameId {
-      found.has(earlier) == any done in wholes {
-        not _rest.has(done) and took_name(index, done, earlier, revision)
-      }
+      found.has(earlier)
+        == any done in names[..at] { only_stands_for(index, done, earlier, revision.earlier) }
     }
 
-    spec before = found
-    names = names_of(index, whole, revision.later)
-    for at, name in names {
-      invariant every earlier: NameId {
-        found.has(earlier)
-          == (before.has(earlier)
-            or any done in names[..at] { only_stands_for(index, done, earlier, revision.earlier) })
-      }
-
-      if accepted_for(index, name, revision.earlier) is [only] { found.add(only) }
-    }
+    if accepted_for(index, name, revision.earlier) is [only] { found.add(only) }
   }
 
   found
@@ -207,9 +196,28 @@ pub fn names_given(index: Index, species: NameId, edition: Edition) -> List<Name
 
 // Returns the names by which a species carries on from an earlier edition.
 pub fn names_taken(index: Index, species: NameId, edition: Edition) -> List<NameId> fails Damaged {
+  claim if succeeds {
+    wholes_of(index, species, edition) returns its_wholes and every name: NameId {
+      result.has(name) == any whole in its_wholes { has_name(index, whole, name, edition) }
+    }
+  }
+
   var names = List<NameId>()
-  for whole in wholes_of(index, species, edition) { names.append(names_of(index, whole, edition)) }
+  wholes = wholes_of(index, species, edition)
+  for whole in wholes {
+    invariant every name: NameId {
+      names.has(name)
+        == any done in wholes { not _rest.has(done) and has_name(index, done, name, edition) }
+    }
+
+    names.append(names_of(index, whole, edition))
+  }
+
   names
+}
+
+spec fn has_name(index: Index, species: NameId, name: NameId, edition: Edition) -> Bool {
+  names_of(index, species, edition) returns names and names.has(name)
 }
 
 // Returns the species, and those that the edition has moved parts of to it, directly or not.

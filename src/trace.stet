@@ -249,6 +249,9 @@ fn Trace.start(index: Index, origin: Origin, is_labels_edition: Bool) -> Trace f
   var names = Set.of(accepted)
   var steps: List<Step> = [Step { edition, name: label, change, names: accepted }]
 
+  // Without this step, the proof that every name is accepted takes a long search.
+  prove lineage.are_accepted(index, names, edition)
+
   // Any part that this edition moves away was still in the species when the label was written.
   if origin.is_after_label {
     take_up(index, label, edition, :forward, edit names, edit steps)
