@@ -3,6 +3,10 @@
 ## Open questions
 - **Can two editions share a year?** A label gives only a year, so an edition is known by its year (1 to 9999), and a second one in the same year is refused.
 - **How does an edition say that a species was split?** The spec gives no format. Here a name may be a synonym of several names, or may stay accepted and have a `partly` row. That row counts as a split in every edition that has it, since a repeat can't be told from a second move. A synonym that's accepted again, or moved to another species, also counts as a split of the species that had it. Where the editions can be read two ways, the trace gives more names and asks for a curator.
+- **Should a trace read the editions before its label?** It reads only those from its start to the one asked for. So if a synonym was last printed before the label's edition, and is accepted again later with no `partly` row, the label gets one name and no mark. Reading further back would mark more labels.
+- **Does a label with an outdated name mean the species as it used to be?** Here it means what the label's own edition lists that name as. So with `a synonym-of b` and `b partly c` in 1910, a label `a` of 1905 gives both, but one of 1912 gives just `b`, with no mark. It could be traced from the last edition that accepted `a`.
+- **Is a label of an edition's own year written before it or after it?** Here it's after, so that edition's `partly` rows don't mark it.
+- **Must a pack that reports a failure always leave the old index?** If the disk fails on the very last sync, the new index is already in place, whole, and `pack` exits with 1. Putting the old one back would take a second save to the disk that has just failed.
 - **Does a split that was later undone still need a curator?** The spec says that a split species is marked, so it is, even if only one name is left.
 
 ## Rules that must always hold
@@ -11,10 +15,10 @@
 3. An answer that isn't marked for a curator is exactly one name, which the edition asked for accepts.
 4. The same name from two authors is never taken for one name.
 5. Each word, name and link is stored once, and a link that doesn't change takes no more entries.
-6. A damaged index is refused, and a pack that fails leaves the old index as it was.
+6. A damaged index is refused, and a pack that's refused leaves the old index as it was. One that's killed or meets a failing disk leaves the old index or the whole new one.
 
 ## Other rules
-- Names and authors are compared byte for byte, so case, accents and parentheses all count. Every name needs an author, even if that's `Anon.`.
+- Names and authors are compared byte for byte, so case, accents and parentheses all count. Only an ASCII space is a space: a no-break space is taken as part of a word. Every name needs an author, even if that's `Anon.`.
 - A name's first word is its genus word, or the name of a higher group. All the rest is its species word, so a subspecies is a name of its own.
 - `pack` refuses the first bad row that it finds, with its file and line. A row is bad if it's repeated, isn't UTF-8, has a control character or a stray space, links a name to itself, gives a name a second parent, makes an accepted name a synonym, or puts a group inside itself.
 - `pack` replaces only an index or an empty file. To add an edition, pack them all again.
