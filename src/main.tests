@@ -264,3 +264,122 @@ test "an unknown name, author or edition is refused" with scenarios {
       == refusal("there's no edition of 1950; the index has 1905, 1930, 1965, 2000")
   })
 }
+
+// These editions leave out three synonyms and then list them again, and make two names outdated.
+const gapped_editions: List<Text> = [
+  """
+    edition 1900
+    Vulpina alba\tHolt, 1850
+    Vulpina nivea\tOakes, 1888\tsynonym-of\tVulpina alba\tHolt, 1850
+    Vulpina cana\tReed, 1860
+    Canella rufa\tMarsh, 1871
+    Vulpina fulva\tQuill, 1880\tsynonym-of\tCanella rufa\tMarsh, 1871
+    Vulpina minor\tHolt, 1850
+    Vulpina parva\tReed, 1866\tsynonym-of\tVulpina minor\tHolt, 1850
+    Canella grisea\tMarsh, 1871
+
+    """,
+  """
+    edition 1910
+    Vulpina alba\tHolt, 1850
+    Vulpina cana\tReed, 1860\tsynonym-of\tVulpina alba\tHolt, 1850
+    Vulpina rufa\t(Marsh, 1871)
+    Canella rufa\tMarsh, 1871\tsynonym-of\tVulpina rufa\t(Marsh, 1871)
+    Vulpina minor\tHolt, 1850
+    Vulpina insularis\tSoto, 1908
+    Vulpina minor\tHolt, 1850\tpartly\tVulpina insularis\tSoto, 1908
+    Vulpina grisea\t(Marsh, 1871)
+    Canella grisea\tMarsh, 1871\tsynonym-of\tVulpina grisea\t(Marsh, 1871)
+    Vulpina montana\tAdair, 1909
+    Vulpina grisea\t(Marsh, 1871)\tpartly\tVulpina montana\tAdair, 1909
+
+    """,
+  """
+    edition 1920
+    Vulpina alba\tHolt, 1850
+    Vulpina cana\tReed, 1860\tsynonym-of\tVulpina alba\tHolt, 1850
+    Vulpina nivea\tOakes, 1888
+    Vulpina rufa\t(Marsh, 1871)
+    Canella rufa\tMarsh, 1871\tsynonym-of\tVulpina rufa\t(Marsh, 1871)
+    Vulpina fulva\tQuill, 1880
+    Vulpina minor\tHolt, 1850
+    Vulpina parva\tReed, 1866\tsynonym-of\tVulpina minor\tHolt, 1850
+    Vulpina insularis\tSoto, 1908
+    Vulpina grisea\t(Marsh, 1871)
+    Vulpina montana\tAdair, 1909
+
+    """,
+]
+
+fn with_gaps(scene: fn()) {
+  scenarios.run(main, autostart: false, () => {
+    for number, text in gapped_editions { write_file("{number}", text) }
+    expect run_command("pack 0 1 2 -o gaps") == CommandResult {}
+    scene()
+  })
+}
+
+test "a split is found by a synonym that was last printed before the trace met its species"
+    with scenarios {
+  with_gaps(() => {
+    expect run_command("trace gaps 'Vulpina alba' 1912") == CommandResult {
+      exit_code: 3,
+      stdout: """
+        Vulpina alba Holt, 1850, on a label of 1912
+          1910  Vulpina alba Holt, 1850 is accepted
+          1900  Vulpina alba Holt, 1850 is tied to the name Vulpina nivea Oakes, 1888
+          1920  Vulpina nivea Oakes, 1888 is listed as Vulpina nivea Oakes, 1888
+        In the 1920 edition:
+          Vulpina alba Holt, 1850
+          Vulpina nivea Oakes, 1888
+        CURATOR: the species is split in the 1920 edition
+
+        """,
+    }
+
+    expect run_command("trace gaps 'Vulpina cana' 1905") == CommandResult {
+      exit_code: 3,
+      stdout: """
+        Vulpina cana Reed, 1860, on a label of 1905
+          1900  Vulpina cana Reed, 1860 is accepted
+          1910  Vulpina cana Reed, 1860 is merged into Vulpina alba Holt, 1850
+          1900  Vulpina alba Holt, 1850 is tied to the name Vulpina nivea Oakes, 1888
+          1920  Vulpina nivea Oakes, 1888 is listed as Vulpina nivea Oakes, 1888
+        In the 1920 edition:
+          Vulpina alba Holt, 1850
+          Vulpina nivea Oakes, 1888
+        CURATOR: the species is split in the 1920 edition
+
+        """,
+    }
+
+    expect run_command("trace gaps 'Vulpina rufa' 1912") == CommandResult {
+      exit_code: 3,
+      stdout: """
+        Vulpina rufa (Marsh, 1871), on a label of 1912
+          1910  Vulpina rufa (Marsh, 1871) is accepted
+          1900  Vulpina rufa (Marsh, 1871) is tied to the name Vulpina fulva Quill, 1880
+          1920  Vulpina fulva Quill, 1880 is listed as Vulpina fulva Quill, 1880
+        In the 1920 edition:
+          Vulpina rufa (Marsh, 1871)
+          Vulpina fulva Quill, 1880
+        CURATOR: the species is split in the 1920 edition
+
+        """,
+    }
+  })
+}
+
+test "a synonym that's left out doesn't go with a part that's moved away" with scenarios {
+  with_gaps(() => {
+    expect run_command("trace gaps 'Vulpina insularis' 1912") == CommandResult {
+      stdout: """
+        Vulpina insularis Soto, 1908, on a label of 1912
+          1910  Vulpina insularis Soto, 1908 is accepted
+        In the 1920 edition:
+          Vulpina insularis Soto, 1908
+
+        """,
+    }
+  })
+}
