@@ -4,7 +4,7 @@ import ./checklist { Year }
 import ./index { Index }
 import ./samples { edition, id_of, index_file, short_form }
 import ./span { Edition }
-import ./trace
+import ./trace { Trace }
 
 // Two of these differ only in their author.
 pub const names: List<Text> = ["a", "a/Marsh", "b", "c"]
@@ -61,8 +61,22 @@ pub fn carries_on(earlier: Checklist, from: Int, later: Checklist, to: Int) -> B
   those(n => species_for(earlier, n) == [from]).any(n => species_and_parts(later, n).has(to))
 }
 
+// Returns the one species that a name stands for, or stays with if the edition leaves it out.
+fn holder(lists: [Checklist], name: Int, at: Int) -> Int? {
+  listed = species_for(lists[at], name)
+  if at == 0 or not listed.is_empty() { return only_one(listed) }
+  was = try holder(lists, name, at - 1)
+  if species_for(lists[at], was) is [namesake] { return namesake }
+  its_names = those(n => holder(lists, n, at - 1) == was)
+  only_one(those(now => its_names.any(n => species_and_parts(lists[at], n).has(now))))
+}
+
+fn only_one(species: [Int]) -> Int? {
+  if species is [only] { only } else { none }
+}
+
 // Whether a name ties a species in one edition to one in another, earlier or later, when every
-// edition between them leaves that name out.
+// edition between them leaves that name out. Going forward, the first may leave it out too.
 pub fn is_tied_by(
   lists: [Checklist],
   name: Int,
@@ -71,9 +85,13 @@ pub fn is_tied_by(
   next: Int,
   other: Int,
 ) -> Bool {
-  if next < at { return is_tied_by(lists, name, next, other, at, species) }
-  species_for(lists[at], name) == [species]
-    and lists[at + 1..next].all(list => species_for(list, name).is_empty())
+  if next < at {
+    return species_for(lists[next], name) == [other]
+      and is_tied_by(lists, name, next, other, at, species)
+  }
+
+  lists[at + 1..next].all(list => species_for(list, name).is_empty())
+    and holder(lists, name, at) == species
     and species_and_parts(lists[next], name).has(other)
 }
 
@@ -157,7 +175,42 @@ test "two species that a name joins are found from each other, whoever leaves it
 }
 
 fn is_found(packed: Index, label: Int, from: Int, answer: Int, to: Int) -> Bool {
-  id = id_of(packed, names[label]) else panic("an accepted name is listed")
-  traced = trace.follow(packed, id, Year(1900 + from), Edition(to))
+  traced = trace_of(packed, label, from, to) else panic("an accepted name is listed")
   traced.names.any(found => short_form(packed, found) == names[answer])
+}
+
+// This doesn't use the rules for a trace either.
+test "no forward trace loses a name or its mark because an edition doesn't repeat a synonym" (
+  drawn: [Checklist; 5],
+  synonym: Number,
+) {
+  species = (synonym + 1) % names.size
+  for second in 1..drawn.size - 1 {
+    var lists = drawn
+    for edit list in lists[second - 1..=second] {
+      list[synonym] = :synonym(species, none)
+      if not is_accepted(list, species) { list[species] = :accepted(none) }
+    }
+
+    full_file = index_of(lists)
+    lists[second][synonym] = :unlisted
+    thinned_file = index_of(lists)
+    (full, thinned) = (index.open(full_file), index.open(thinned_file))
+    for label in those(n => n != synonym) {
+      for from in 0..lists.size {
+        for to in from..lists.size {
+          before = trace_of(full, label, from, to) else continue
+          if before.steps[0].edition > to { continue }  // It starts after the label, and goes back.
+          after = trace_of(thinned, label, from, to) else panic("only the synonym was left out")
+          expect after.names.has_all(before.names)
+          expect before.doubts.is_empty() or not after.doubts.is_empty()
+        }
+      }
+    }
+  }
+}
+
+// Returns none if no edition lists the label's name.
+fn trace_of(packed: Index, label: Int, from: Int, to: Int) -> Trace? {
+  trace.follow(packed, try id_of(packed, names[label]), Year(1900 + from), Edition(to))
 }

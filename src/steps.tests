@@ -79,6 +79,25 @@ fn first_untied(steps: [PrintedStep]) -> PrintedStep? {
   steps.first_where(step => step.words != tie_words)
 }
 
+// `fitted` has each species that has fitted, with its edition, in the order that they were reached.
+fn check_tie(lists: [Checklist], fitted: [(Int, Int)], tie: PrintedStep, relisting: PrintedStep) {
+  (name, next) = (relisting.name, relisting.edition)
+  expect tie.names == [name]
+  tied = fitted.filter(((at, was)) => {
+    relisting.names.all(now => model.is_tied_by(lists, name, at, was, next, now))
+  })
+
+  if tied.has((tie.edition, tie.name)) and not species_for(lists[tie.edition], name).is_empty() {
+    return
+  }
+
+  // Otherwise the trace goes forward, and only met the species after the name was last listed.
+  expect lists[..next].find_last_where(list => not species_for(list, name).is_empty())
+    == tie.edition
+  expect tied.all(((at, _)) => tie.edition < at < next)
+  expect tied.last() is some((_, latest)) and tie.name == latest
+}
+
 fn check_steps(lists: [Checklist], label: Int, from: Int, to: Int, printed: PrintedReport) {
   // Whatever the rules for ties are, a step never denies a row that the edition has.
   for step in printed.steps {
@@ -136,10 +155,7 @@ fn check_steps(lists: [Checklist], label: Int, from: Int, to: Int, printed: Prin
       step = unread.remove(0)
       expect step.words == "is listed as"
       if tie is some(above) {
-        expect above.names == [step.name] and fitted.has((above.edition, above.name))
-        expect step.names.all(name => {
-          model.is_tied_by(lists, step.name, above.edition, above.name, next, name)
-        })
+        check_tie(lists, fitted, above, step)
       } else {
         expect trail.has(step.name)
       }
