@@ -26,8 +26,12 @@ pub type Change =
   | relisted
   // a species has a name that's left out of the next edition
   | tied
+  // going forward, a species has a name that was already left out when the trace reached it
+  | still_tied
 
-// On reaching `edition`, `name` gave way to `names`, or if it's `tied`, had that name there.
+// On reaching `edition`, `name` gave way to `names`, or if it's `tied`, had that name there. If
+// it's `still_tied`, `edition` is the last that listed that name, perhaps under a forerunner of
+// `name`.
 pub data Step { edition: Edition, name: NameId, change: Change, names: List<NameId> }
 
 // Whether the step's word and its names say what the index does.
@@ -54,6 +58,7 @@ pub spec fn Step.is_true(self, index: Index) -> Bool {
     :tied => @names is [only] and any direction: Direction {
       ties_of(index, @name, @edition, direction) returns ties and ties.has(only)
     }
+    :still_tied => @names is [only] and lineage.has_one_meaning(index, only, @edition)
   }
 }
 

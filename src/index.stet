@@ -301,6 +301,35 @@ pub fn Index.links_to(self, name: NameId, edition: Edition) -> List<Link> fails 
   @links_with(@links.by_target, @links.target, name, edition)
 }
 
+// Returns the latest edition that lists the name, and isn't after this one.
+pub fn Index.last_listing(self, name: NameId, edition: Edition) -> Edition? fails Damaged {
+  order = @links.by_name
+  var latest: Edition? = none
+  for at in order.partition_point(id => @links.name.get(id) < u32(name))..order.size {
+    id = LinkId(order.get(at))
+    if latest == edition or @links.name.get(Int(id)) != u32(name) { break }
+    if @last_held(id, edition) is some(held) { latest = max(held, latest else held) }
+  }
+
+  latest
+}
+
+// Returns the latest edition in which the link holds, and that isn't after this one.
+fn Index.last_held(self, id: LinkId, edition: Edition) -> Edition? fails Damaged {
+  current = @span_at(@links.span, Int(id))
+  if current.first <= edition { return min(current.last, edition) }
+
+  var latest: Edition? = none
+  for at in @earlier.link.partition_point(link => link < u32(id))..@earlier.link.size {
+    if latest == edition or @earlier.link.get(at) != u32(id) { break }
+    range = @span_at(@earlier.span, at)
+    held = min(range.last, edition)
+    if range.has(held) { latest = max(held, latest else held) }
+  }
+
+  latest
+}
+
 // `order` lists links by their values in `key`.
 fn Index.links_with(self, order: Column, key: Column, name: NameId, edition: Edition) -> List<Link>
     fails Damaged {

@@ -134,6 +134,8 @@ test "every lookup gives just what the editions' rows say, and nothing is stored
 
     id = found.first_where(each => index.short_name(each) == name) else continue
     for e, rows in editions {
+      expect index.last_listing(id, Edition(e)).map(last => Int(last))
+        == editions[..=e].find_last_where(had => had.any(row => row.cut(' ').0 == name))
       expect index.short_rows(index.links_from(id, Edition(e)))
         == rows.filter(row => row.cut(' ').0 == name).sorted()
       expect index.short_rows(index.links_to(id, Edition(e)))

@@ -58,8 +58,11 @@ spec fn belongs_to(index: Index, name: NameId, species: NameId, edition: Edition
   (name == species
       or index.links_to(species, edition) returns links
         and links.has(Link { name, kind: :synonym, target: species }))
-    and accepted_for(index, name, edition) returns meanings
-    and meanings.size == 1
+    and has_one_meaning(index, name, edition)
+}
+
+pub spec fn has_one_meaning(index: Index, name: NameId, edition: Edition) -> Bool {
+  accepted_for(index, name, edition) returns meanings and meanings.size == 1
 }
 
 // Whether a name that belonged to the earlier species stands for the later one.
@@ -269,7 +272,7 @@ pub fn parents(index: Index, species: NameId, edition: Edition) -> List<NameId> 
 }
 
 // Returns an accepted name and its synonyms.
-fn names_of(index: Index, species: NameId, edition: Edition) -> List<NameId> fails Damaged {
+pub fn names_of(index: Index, species: NameId, edition: Edition) -> List<NameId> fails Damaged {
   claim if succeeds {
     index.links_to(species, edition) returns links and every name: NameId {
       result.has(name)

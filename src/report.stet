@@ -120,6 +120,7 @@ table change_text(change: Change) -> Str {
   :not_yet_accepted => "wasn't accepted"
   :relisted         => "is listed as"
   :tied             => "is tied to the name"
+  :still_tied       => "is tied to the name"
 }
 
 fn doubt_text(doubt: Doubt, years: [Year], label_year: Year) -> Text {

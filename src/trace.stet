@@ -4,6 +4,7 @@ must not panic
 import ./checklist { Year }
 import ./column { Damaged }
 import ./crossing { Change, Direction, Step, gives_way, has_neighbors }
+import ./dormancy { Dormancy, Holder }
 import ./index { Index }
 import ./lineage { Revision }
 import ./links { NameId }
@@ -169,19 +170,20 @@ pub fn follow(index: Index, label: NameId, year: Year, wanted: Edition) -> Trace
   years = index.years()
   origin = Origin { label, edition: start, is_after_label: years[start] > year }
   var trace = Trace.start(index, origin, edition_in_force(years, year) == Int(start))
-  var at = start
+  var at = start, dormant = Dormancy.new()
   while at != wanted {
     invariant start <= at <= wanted or wanted <= at <= start
     invariant trace.has_true_steps(index) and trace.steps[0].name == label
     invariant trace.steps[0].edition == start
     invariant edition_in_force(years, year) == Int(start) or not trace.doubts.is_empty()
-    invariant are_true(index, trace.left_out)
+    invariant are_true(index, trace.left_out) and dormant.is_true(index)
     invariant trace.is_complete(index, origin, at)
     invariant every doubt in trace.doubts { doubt.is_on_way(start, at) }
     invariant lineage.are_accepted(index, trace.names, at)
     invariant lineage.has_meanings(index, trace.names, label, at)
 
     if at < wanted {
+      trace.tie_dormant_names(index, at, edit dormant)
       trace.cross(index, Revision { earlier: at, later: at + 1 }, :forward)
       at += 1
     } else {
@@ -299,6 +301,28 @@ fn doubt_about(before: Size, now: Size, edition: Edition, direction: Direction) 
 
   if now == 0 and before > 0 { return :no_name(edition) }
   none
+}
+
+// Ties the species that fit to the names that this edition already leaves out. Like any other tie,
+// one lasts until its name is listed, even if the species has no heir. Otherwise an edition could
+// cost a trace an answer just by not repeating a synonym.
+fn Trace.tie_dormant_names(edit self, index: Index, edition: Edition, edit dormant: Dormancy)
+    fails Damaged {
+  proved require dormant.is_true(index) and are_true(index, @left_out)
+  claim if succeeds { dormant.is_true(index) and are_true(index, @left_out) }
+  claim identical(self, Trace { ..old self, left_out: @left_out })
+
+  for species in @names {
+    for held in dormant.names_with(index, Holder { species, edition }) {
+      if @left_out.get(held.name)?.change == :tied { continue }
+      @left_out[held.name] = Step {
+        edition: held.last_listed,
+        name: species,
+        change: :still_tied,
+        names: [held.name],
+      }
+    }
+  }
 }
 
 // What's true all the way through `cross`, of the steps so far and the names that they've reached.

@@ -92,6 +92,75 @@ test "a synonym that's left out adds nothing if it comes back as it was, or neve
   expect traced([divided, "a; b", divided], "a", each(1900, 1920), each(0, 2)).doubts == []
 }
 
+test "a name that's left out follows its species through renamings and mergers" {
+  editions: List<Str> = [
+    "a; c; x synonym-of a",
+    "b; c; a synonym-of b",
+    "c; b synonym-of c",
+    "c; x",
+  ]
+  expect traced(editions, "b", 1910, 3) == Outcome {
+    names: "c x",
+    steps: "1 b accepted (b), 2 b merged (c), 0 c still_tied (x), 3 x relisted (x)",
+    doubts: [:split(3)],
+  }
+
+  expect traced(editions, "c", each(1900, 1920), 3).names == "c x"
+  expect traced(editions, "a", 1900, 3).steps.ends_with("0 a tied (x), 3 x relisted (x)")
+}
+
+test "a name that's left out follows a species that only carries on by a synonym" {
+  second = each("a; b synonym-of a", "a")
+  editions: List<Str> = ["a; b synonym-of a; x synonym-of a", second, "b", "b; x"]
+  expect traced(editions, "b", 1920, 3).names == "b x"
+
+  // Here b and x only come together by a merger, when both are already left out.
+  merged: List<Str> = ["a; c; b synonym-of a; x synonym-of c", "c; a synonym-of c", "b", "b; x"]
+  expect traced(merged, "b", 1920, 3).names == "b x"
+
+  // The species' old name stays with it too.
+  expect traced(["a; b synonym-of a", "b", "a; b"], "b", 1910, 2).names == "a b"
+}
+
+test "in a split, a name that's left out stays with the species' own name" {
+  editions: List<Str> = ["a; x synonym-of a", "b; c; a synonym-of b; b partly c", "b; c; x"]
+  expect traced(editions, "b", 1910, 2).names == "b x"
+  expect traced(editions, "c", 1910, 2) == Outcome { names: "c", steps: "1 c accepted (c)" }
+}
+
+test "a name that's left out is let go if no one species has the species' own name" {
+  split = each("b; c; a synonym-of b; a synonym-of c", "b; c; b partly c")
+  expect traced(
+    ["a; b synonym-of a; x synonym-of a", split, "b; c; x"],
+    each("b", "c"),
+    1910,
+    2,
+  ).doubts == []
+  expect traced(["a; x synonym-of a", "", "a", "a; x"], "a", 1920, 3).names == "a"
+}
+
+test "a trace keeps a name that it met before the name was let go" {
+  second = each("a; x synonym-of a", "a")
+  editions: List<Str> = [
+    "a; x synonym-of a",
+    second,
+    "b; c; a synonym-of b; a synonym-of c",
+    "b; c; x",
+  ]
+  expect traced(editions, "a", 1910, 3).names == "b c x"
+}
+
+test "a name that the label's edition leaves out adds nothing if it's unchanged, or going back" {
+  unchanged = Outcome { names: "a", steps: "1 a accepted (a)" }
+  expect traced(["a; x synonym-of a", "a", "a; x synonym-of a"], "a", 1910, 2) == unchanged
+  expect traced(["a; x", "a", "a; x synonym-of a"], "a", 1910, 0) == unchanged
+}
+
+test "only the last listing of a name says which species it stays with" {
+  second = each("a; b; x synonym-of b", "a; b; x synonym-of a; x synonym-of b")
+  expect traced(["a; b; x synonym-of a", second, "a; b", "a; b; x"], "a", 1920, 3).names == "a"
+}
+
 test "a label that its year's checklist doesn't have starts from the nearest that does" {
   editions: List<Str> = ["a", "b; a synonym-of b", "b", "b; c; a synonym-of b"]
   expect traced(editions, "a", 1899, 0)

@@ -50,3 +50,24 @@ Cc Holt, on a label of 9999
 In the 1 edition:
   Aa Holt
 END
+
+# A synonym that only the first edition lists stays with its species until the last accepts it.
+printf 'Dd\tHolt\tsynonym-of\tAa\tHolt\n' >> 0001.tsv
+printf 'Dd\tHolt\n' >> 9999.tsv
+"$PROGRAM" pack ./*.tsv -o index
+
+code=0
+"$PROGRAM" trace index Bb 9998 > out || code=$?
+[ "$code" = 3 ]
+diff - out <<END
+Bb Holt, on a label of 9998
+  9998  Bb Holt is accepted
+  9999  Bb Holt is split into Bb Holt; Cc Holt
+  1  Bb Holt is tied to the name Dd Holt
+  9999  Dd Holt is listed as Dd Holt
+In the 9999 edition:
+  Bb Holt
+  Cc Holt
+  Dd Holt
+CURATOR: the species is split in the 9999 edition
+END

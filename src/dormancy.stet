@@ -1,0 +1,128 @@
+// Which species a name stays with while the editions leave it out.
+//
+// A name is dormant from when it last stood for one species alone until it's listed again, and
+// meanwhile passes from each species to its heir. Names that never come back are ignored. Only the
+// links of a species' forerunners are read.
+must not panic
+
+import ./column { Damaged }
+import ./index { Index }
+import ./lineage
+import ./links { NameId }
+import ./span { Edition }
+
+// A species as one edition has it.
+pub data Holder { species: NameId, edition: Edition }
+
+pub data HeldName { name: NameId, last_listed: Edition }
+
+// The dormant names of each holder that's been worked out so far. Without this, a trace would read
+// back to the first edition from every edition on its way.
+pub type Dormancy { known: Map<Holder, List<HeldName>> }
+
+// Whether each name stood for one species alone, in the edition that's given for it.
+pub spec fn were_undivided(index: Index, names: [HeldName]) -> Bool {
+  every held in names { lineage.has_one_meaning(index, held.name, held.last_listed) }
+}
+
+pub spec fn Dormancy.is_true(self, index: Index) -> Bool {
+  every _, names in @known { were_undivided(index, names) }
+}
+
+pub fn Dormancy.new() -> Dormancy { Dormancy { known: Map() } }
+
+pub fn Dormancy.names_with(edit self, index: Index, holder: Holder) -> List<HeldName>
+    fails Damaged {
+  proved require @is_true(index)
+  claim if succeeds { @is_true(index) and were_undivided(index, result) }
+
+  // A holder only waits for those of earlier editions, so this ends.
+  var waiting = List<Holder>()
+  while not @known.has(holder) {
+    next = waiting.pop() else holder
+    if @known.has(next) { continue }
+    sources = @sources_of(index, next)
+    if sources.all(source => @known.has(source)) {
+      @known[next] = @inherited(index, next, sources)
+    } else {
+      waiting.push(next)
+      waiting.extend(sources)
+    }
+  }
+
+  @known[holder]
+}
+
+// Returns the earlier holders of the names that this one is listed under. Once they're all known,
+// they're all of the edition before.
+fn Dormancy.sources_of(self, index: Index, holder: Holder) -> List<Holder> fails Damaged {
+  if holder.edition == 0 { return [] }
+  names = lineage.names_of(index, holder.species, holder.edition)
+  Set.of(names.filter_map(name => @holder_of(index, name, holder.edition - 1))).into_list()
+}
+
+// Follows a name from its last listing up to this edition. It stops short at a holder whose heir
+// can't be told yet.
+fn Dormancy.holder_of(self, index: Index, name: NameId, edition: Edition) -> Holder? fails Damaged {
+  listed = try index.last_listing(name, edition)
+  [species] = lineage.accepted_for(index, name, listed) else return none
+  var holder = Holder { species, edition: listed }
+  while holder.edition < edition {
+    next: Edition = holder.edition + 1
+    if not @known.has(holder) and not lineage.is_listed(index, holder.species, next) { break }
+    holder = Holder { species: try @heir_of(index, holder, next), edition: next }
+  }
+
+  holder
+}
+
+// Returns the species that gets the holder's dormant names in the next edition: the one that its
+// own name stands for, or if that's left out, the one that all its other names lead to.
+fn Dormancy.heir_of(self, index: Index, holder: Holder, next: Edition) -> NameId? fails Damaged {
+  proved require @known.has(holder) or lineage.is_listed(index, holder.species, next) returns true
+
+  if lineage.is_listed(index, holder.species, next) {
+    return only_one(lineage.accepted_for(index, holder.species, next))
+  }
+
+  // Dormant names count here too, or the heir would depend on whether a synonym was repeated.
+  found = @all_names(index, holder).flat_map(held => lineage.accepted_for(index, held.name, next))
+  only_one(lineage.with_parts(index, Set.of(found), next).into_list())
+}
+
+// Returns the names that the sources pass on to this holder, and that its edition leaves out.
+fn Dormancy.inherited(self, index: Index, holder: Holder, sources: [Holder]) -> List<HeldName>
+    fails Damaged {
+  proved require every source in sources { @known.has(source) }
+  claim if succeeds and @is_true(index) { were_undivided(index, result) }
+
+  var names = List<HeldName>()
+  for source in sources {
+    dormant = @all_names(index, source).filter(held => is_in_gap(index, held.name, holder.edition))
+    if not dormant.is_empty() and @heir_of(index, source, holder.edition) == holder.species {
+      names.append(dormant)
+    }
+  }
+
+  names
+}
+
+// Returns the names that belong to the holder alone, whether they're listed or dormant.
+fn Dormancy.all_names(self, index: Index, holder: Holder) -> List<HeldName> fails Damaged {
+  proved require @known.has(holder)
+  claim if succeeds and @is_true(index) { were_undivided(index, result) }
+
+  listed = lineage.names_given(index, holder.species, holder.edition)
+  listed.map(name => HeldName { name, last_listed: holder.edition }) + @known[holder]
+}
+
+// Whether the edition leaves the name out, and a later one lists it.
+fn is_in_gap(index: Index, name: NameId, edition: Edition) -> Bool fails Damaged {
+  not lineage.is_listed(index, name, edition)
+    and index.last_listing(name, index.newest) is some(last)
+    and last > edition
+}
+
+fn only_one(species: [NameId]) -> NameId? {
+  if species is [only] { only } else { none }
+}
