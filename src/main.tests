@@ -383,3 +383,44 @@ test "a synonym that's left out doesn't go with a part that's moved away" with s
     }
   })
 }
+
+test "a label with an outdated name is traced from the last edition that accepted it"
+    with scenarios {
+  with_gaps(() => {
+    expect run_command("trace gaps 'Canella grisea' 1912") == CommandResult {
+      exit_code: 3,
+      stdout: """
+        Canella grisea Marsh, 1871, on a label of 1912
+          1900  Canella grisea Marsh, 1871 is accepted
+          1910  Canella grisea Marsh, 1871 is split into Vulpina grisea (Marsh, 1871); Vulpina montana Adair, 1909
+        In the 1920 edition:
+          Vulpina grisea (Marsh, 1871)
+          Vulpina montana Adair, 1909
+        CURATOR: the species is split in the 1910 edition
+
+        """,
+    }
+
+    expect run_command("trace gaps 'Vulpina cana' 1912 --to 1900") == CommandResult {
+      stdout: """
+        Vulpina cana Reed, 1860, on a label of 1912
+          1900  Vulpina cana Reed, 1860 is accepted
+        In the 1900 edition:
+          Vulpina cana Reed, 1860
+
+        """,
+    }
+
+    expect run_command("trace gaps 'Canella grisea' 1925 --to 1900") == CommandResult {
+      exit_code: 3,
+      stdout: """
+        Canella grisea Marsh, 1871, on a label of 1925
+          1900  Canella grisea Marsh, 1871 is accepted
+        In the 1900 edition:
+          Canella grisea Marsh, 1871
+        CURATOR: the checklist didn't have this name in 1925
+
+        """,
+    }
+  })
+}
