@@ -104,7 +104,9 @@ pub fn tied_to(lists: [Checklist], fitted: [(Int, Int)], next: Int) -> List<Int>
 
 pub fn starting_edition(lists: [Checklist], label: Int, from: Int) -> Int {
   listings = List.filled_by(lists.size, e => e).filter(e => species_for(lists[e], label).size > 0)
-  listings.last_where(e => e <= from) else listings[0]
+  listings.last_where(e => e <= from and is_accepted(lists[e], label))
+    else listings.last_where(e => e <= from)
+    else listings[0]
 }
 
 // Returns the names that fit, and whether they're marked for a curator.
@@ -117,7 +119,7 @@ pub fn expected(lists: [Checklist], label: Int, from: Int, to: Int) -> (List<Tex
   }
 
   var trail = fitting + [label], fitted = List<(Int, Int)>()
-  var is_marked = at != from or fitting.size != 1
+  var is_marked = species_for(lists[from], label).is_empty() or fitting.size != 1
   while at != to {
     next = if at < to { at + 1 } else { at - 1 }
     fitted.extend(fitting.map(was => (at, was)))
@@ -205,6 +207,25 @@ test "no forward trace loses a name or its mark because an edition doesn't repea
           expect after.names.has_all(before.names)
           expect before.doubts.is_empty() or not after.doubts.is_empty()
         }
+      }
+    }
+  }
+}
+
+test "an outdated name gets the names and marks of a label from the last edition that accepted it" (
+  lists: [Checklist; 5],
+) {
+  file = index_of(lists)
+  packed = index.open(file)
+  for label in 0..names.size {
+    for from in 0..lists.size {
+      last = lists[..=from].find_last_where(list => is_accepted(list, label)) else continue
+      for to in 0..lists.size {
+        outdated = trace_of(packed, label, from, to) else panic("an accepted name is listed")
+        current = trace_of(packed, label, last, to) else panic("an accepted name is listed")
+        expect outdated.names == current.names
+        expect outdated.doubts.filter(doubt => doubt != :label_unlisted) == current.doubts
+        expect outdated.doubts.has(:label_unlisted) == species_for(lists[from], label).is_empty()
       }
     }
   }

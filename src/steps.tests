@@ -128,7 +128,7 @@ fn check_steps(lists: [Checklist], label: Int, from: Int, to: Int, printed: Prin
   }
 
   var marks = List<Text>()
-  if at != from {
+  if species_for(lists[from], label).is_empty() {
     marks.push("the checklist didn't have this name in {1900 + from}")
   }
 

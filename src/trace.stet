@@ -133,12 +133,30 @@ pub fn edition_in_force(years: [Year], year: Year) -> Int? {
   years.find_last_where(each => each <= year)
 }
 
+// Whether the edition accepts the name, and had come out by the year.
+spec fn had_accepted(index: Index, name: NameId, year: Year, edition: Edition) -> Bool {
+  index.years() returns years
+    and edition_in_force(years, year) is some(own)
+    and edition <= own
+    and lineage.is_accepted(index, name, edition)
+}
+
 pub fn follow(index: Index, label: NameId, year: Year, wanted: Edition) -> Trace fails Damaged {
   // A split gives every successor, and is marked for a curator even if it's undone later.
   claim if succeeds {
     edition = starting_edition(index, label, year)
     is_after_label = index.years()[edition] > year
     result.is_complete(index, Origin { label, edition, is_after_label }, wanted)
+  }
+
+  // A label is read by the latest edition that its writer could have taken the name from.
+  claim if succeeds {
+    first = result.steps[0].edition
+    every edition: Edition {
+      if had_accepted(index, label, year, edition) {
+        edition <= first and had_accepted(index, label, year, first)
+      }
+    }
   }
 
   // The first step is in the starting edition. If that isn't the label's own, the trace is marked.
