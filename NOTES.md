@@ -5,7 +5,6 @@
 - **How does an edition say that a species was split?** The spec gives no format. Here a name may be a synonym of several names, or may stay accepted and have a `partly` row. That row counts as a split in every edition that has it, since a repeat can't be told from a second move. A synonym that's accepted again, or moved to another species, also counts as a split of the species that had it. Where the editions can be read two ways, the trace gives more names and asks for a curator.
 - **Does a trace keep a name that's let go after the trace has reached its species?** Here it does. With `x synonym-of a` in 1900, `a` alone in 1910, `a` divided between `b` and `c` in 1920, and `x` accepted in 1930, a label `a` of 1912 gives `b`, `c` and `x`. It would if 1910 had repeated the synonym, so rule 7 asks for it. A label `b` of 1922 gives just `b`.
 - **Does a name that's left out stay with a species that's dropped and later comes back?** Here it's let go, since the species' own name stands for no species in the edition that drops it. So a label from after the species' return isn't marked when that name is accepted again.
-- **Does a label with an outdated name mean the species as it used to be?** Here it means what the label's own edition lists that name as. So with `a synonym-of b` and `b partly c` in 1910, a label `a` of 1905 gives both, but one of 1912 gives just `b`, with no mark. It could be traced from the last edition that accepted `a`.
 - **Is a label of an edition's own year written before it or after it?** Here it's after, so that edition's `partly` rows don't mark it.
 - **Must a pack that reports a failure always leave the old index?** If the disk fails on the very last sync, the new index is already in place, whole, and `pack` exits with 1. Putting the old one back would take a second save to the disk that has just failed.
 - **Does a split that was later undone still need a curator?** The spec says that a split species is marked, so it is, even if only one name is left.
@@ -18,6 +17,7 @@
 5. Each word, name and link is stored once, and a link that doesn't change takes no more entries.
 6. A damaged index is refused, and a pack that's refused leaves the old index as it was. One that's killed or meets a failing disk leaves the old index or the whole new one.
 7. If a synonym stands for the same one species in two editions running, and is then left out of the second, no forward trace of another name loses an answer or becomes unmarked.
+8. A label with an outdated name gets the same names as a label from the last edition before it that accepted the name, and is marked whenever that one is.
 
 ## Other rules
 - Names and authors are compared byte for byte, so case, accents and parentheses all count. Only an ASCII space is a space: a no-break space is taken as part of a word. Every name needs an author, even if that's `Anon.`.
@@ -25,5 +25,5 @@
 - `pack` refuses the first bad row that it finds, with its file and line. A row is bad if it's repeated, isn't UTF-8, has a control character or a stray space, links a name to itself, gives a name a second parent, makes an accepted name a synonym, or puts a group inside itself.
 - `pack` replaces only an index or an empty file. To add an edition, pack them all again.
 - `list` and `--to` take the exact year of an edition. A label's year may be any from 1 to 9999.
-- If the label's own edition doesn't have its name, the trace starts from the latest earlier edition that does, or else from the first later one. That one's `partly` rows then count, since they're later than the label.
+- If a trace starts in an edition that's later than the label, that edition's `partly` rows count.
 - Moving a species to another group, with no change of name, isn't a step. An answer shows its groups in the edition that was asked for.

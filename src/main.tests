@@ -184,7 +184,8 @@ test "a label with no author is traced once for each author of its name" with sc
     """
   quill = """
     Vulpina minor Quill, 1899, on a label of 1930
-      1930  Vulpina minor Quill, 1899 is a synonym of Vulpina quilli Adair, 1928
+      1905  Vulpina minor Quill, 1899 is accepted
+      1930  Vulpina minor Quill, 1899 is renamed Vulpina quilli Adair, 1928
     In the 1965 edition:
       Vulpina quilli Adair, 1928  [Fenridae > Vulpina]
 

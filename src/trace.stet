@@ -1,4 +1,4 @@
-// Follows a label's name from the edition of its year to another, one edition at a time.
+// Follows a label's name from the edition that it was taken from to another, one edition at a time.
 must not panic
 
 import ./checklist { Year }
@@ -141,6 +141,15 @@ spec fn had_accepted(index: Index, name: NameId, year: Year, edition: Edition) -
     and lineage.is_accepted(index, name, edition)
 }
 
+// Whether it's the latest such edition, provided that there is one.
+spec fn is_last_to_accept(index: Index, name: NameId, year: Year, edition: Edition) -> Bool {
+  every other: Edition {
+    if had_accepted(index, name, year, other) {
+      other <= edition and had_accepted(index, name, year, edition)
+    }
+  }
+}
+
 pub fn follow(index: Index, label: NameId, year: Year, wanted: Edition) -> Trace fails Damaged {
   // A split gives every successor, and is marked for a curator even if it's undone later.
   claim if succeeds {
@@ -151,19 +160,20 @@ pub fn follow(index: Index, label: NameId, year: Year, wanted: Edition) -> Trace
 
   // A label is read by the latest edition that its writer could have taken the name from.
   claim if succeeds {
-    first = result.steps[0].edition
-    every edition: Edition {
-      if had_accepted(index, label, year, edition) {
-        edition <= first and had_accepted(index, label, year, first)
-      }
-    }
+    is_last_to_accept(index, label, year, result.steps[0].edition)
   }
 
-  // The first step is in the starting edition. If that isn't the label's own, the trace is marked.
+  // The first step is in the starting edition.
   claim if succeeds {
-    first = result.steps[0].edition
-    first == starting_edition(index, label, year)
-      and (edition_in_force(index.years(), year) == Int(first) or not result.doubts.is_empty())
+    result.steps[0].edition == starting_edition(index, label, year)
+  }
+
+  // A name that the label's own edition lacks is marked, but one that's only outdated isn't.
+  claim if succeeds {
+    has_row = edition_in_force(index.years(), year) is some(own)
+      and Edition.of(own) is some(edition)
+      and not index.links_from(label, edition).is_empty()
+    result.doubts.has(:label_unlisted) != has_row
   }
 
   // No mark blames an edition that wasn't on the way, or takes a merger for a split.
@@ -187,13 +197,14 @@ pub fn follow(index: Index, label: NameId, year: Year, wanted: Edition) -> Trace
   start = starting_edition(index, label, year)
   years = index.years()
   origin = Origin { label, edition: start, is_after_label: years[start] > year }
-  var trace = Trace.start(index, origin, edition_in_force(years, year) == Int(start))
+  is_listed = was_listed(index, label, year)
+  var trace = Trace.start(index, origin, is_listed)
   var at = start, dormant = Dormancy.new()
   while at != wanted {
     invariant start <= at <= wanted or wanted <= at <= start
     invariant trace.has_true_steps(index) and trace.steps[0].name == label
     invariant trace.steps[0].edition == start
-    invariant edition_in_force(years, year) == Int(start) or not trace.doubts.is_empty()
+    invariant trace.doubts.has(:label_unlisted) != is_listed
     invariant are_true(index, trace.left_out) and dormant.is_true(index)
     invariant trace.is_complete(index, origin, at)
     invariant every doubt in trace.doubts { doubt.is_on_way(start, at) }
@@ -213,17 +224,27 @@ pub fn follow(index: Index, label: NameId, year: Year, wanted: Edition) -> Trace
   trace
 }
 
-// Returns the latest edition that had come out by the year and lists the name, or else the first
-// that lists it.
+// Whether the latest edition that had come out by the year has a row for the name.
+fn was_listed(index: Index, name: NameId, year: Year) -> Bool fails Damaged {
+  own = edition_in_force(index.years(), year) else return false
+  lineage.is_listed(index, name, Edition.of(own) else fail Damaged {})
+}
+
+// Of the editions that had come out by the year, returns the latest that accepts the name, or else
+// the latest that lists it. If none does, it returns the first later one that lists it.
 pub fn starting_edition(index: Index, name: NameId, year: Year) -> Edition fails Damaged {
   claim if succeeds { result < index.years().size }
+  claim if succeeds { is_last_to_accept(index, name, year, result) }
 
-  // It's the label's own edition whenever that has the name.
+  // If no edition had accepted the name, it's the label's own whenever that has the name.
   claim if succeeds
+      and not had_accepted(index, name, year, result)
       and edition_in_force(index.years(), year) is some(own)
       and Edition.of(own) is some(edition) {
     result == edition or index.links_from(name, edition).is_empty()
   }
+
+  if last_to_accept(index, name, year) is some(accepting) { return accepting }
 
   years = index.years()
   near = edition_in_force(years, year) else 0
@@ -241,17 +262,34 @@ pub fn starting_edition(index: Index, name: NameId, year: Year) -> Edition fails
   nearest else fail Damaged {}  // A name only gets into the index by being listed.
 }
 
-fn Trace.start(index: Index, origin: Origin, is_labels_edition: Bool) -> Trace fails Damaged {
+fn last_to_accept(index: Index, name: NameId, year: Year) -> Edition? fails Damaged {
+  claim if succeeds and result is some(found) { had_accepted(index, name, year, found) }
+  claim if succeeds {
+    every edition: Edition {
+      if had_accepted(index, name, year, edition) { result is some(found) and edition <= found }
+    }
+  }
+
+  own = try edition_in_force(index.years(), year)
+  for number in reverse 0..own + 1 {
+    edition = Edition.of(number) else fail Damaged {}
+    if index.links_from(name, edition).any(link => link.kind is :top | :parent) { return edition }
+  }
+
+  none
+}
+
+fn Trace.start(index: Index, origin: Origin, is_label_listed: Bool) -> Trace fails Damaged {
   claim if succeeds {
     result.steps[0].edition == origin.edition and result.left_out.is_empty()
   }
 
-  claim if succeeds and not is_labels_edition { result.doubts.has(:label_unlisted) }
+  claim if succeeds { result.doubts.has(:label_unlisted) != is_label_listed }
   claim if succeeds {
     result.has_true_steps(index) and result.steps[0].name == origin.label
   }
 
-  claim if succeeds and is_labels_edition and result.names.size == 1 { result.doubts.is_empty() }
+  claim if succeeds and is_label_listed and result.names.size == 1 { result.doubts.is_empty() }
   claim if succeeds {
     every doubt in result.doubts { doubt.is_on_way(origin.edition, origin.edition) }
   }
@@ -277,7 +315,7 @@ fn Trace.start(index: Index, origin: Origin, is_labels_edition: Bool) -> Trace f
     take_up(index, label, edition, :forward, edit names, edit steps)
   }
 
-  var doubts: List<Doubt> = if is_labels_edition { [] } else { [:label_unlisted] }
+  var doubts: List<Doubt> = if is_label_listed { [] } else { [:label_unlisted] }
   if doubt_about(1, names.size, edition, :forward) is some(doubt) { doubts.push(doubt) }
   Trace { names, steps, doubts, trail: Set.of([label]).union(names) }
 }
@@ -378,13 +416,14 @@ fn Trace.cross(edit self, index: Index, revision: Revision, direction: Direction
   }
 
   // A mark is never taken off, even if the parts of a split come together again.
-  claim @doubts.size >= old @doubts.size
+  claim (old @doubts).is_prefix_of(@doubts)
 
   // A new mark is about this crossing.
   claim every doubt in @doubts {
     (old @doubts).has(doubt)
       or doubt.is_on_way(direction.start_of(revision), direction.end_of(revision))
         and doubt != :split(direction.start_of(revision))
+        and doubt != :label_unlisted
   }
 
   // An edition in which one name fits adds no mark.

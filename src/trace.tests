@@ -161,14 +161,31 @@ test "only the last listing of a name says which species it stays with" {
   expect traced(["a; b; x synonym-of a", second, "a; b", "a; b; x"], "a", 1920, 3).names == "a"
 }
 
-test "a label that its year's checklist doesn't have starts from the nearest that does" {
+test "a label that its year's checklist doesn't have starts from another, and is marked" {
   editions: List<Str> = ["a", "b; a synonym-of b", "b", "b; c; a synonym-of b"]
   expect traced(editions, "a", 1899, 0)
     == Outcome { names: "a", steps: "0 a accepted (a)", doubts: [:label_unlisted] }
   expect traced(editions, "a", 1925, 3)
+    == Outcome { names: "b", steps: "0 a accepted (a), 1 a renamed (b)", doubts: [:label_unlisted] }
+
+  expect traced(["b", "b; a synonym-of b", "b", "b; a synonym-of b"], "a", 1925, 3)
     == Outcome { names: "b", steps: "1 a synonym (b)", doubts: [:label_unlisted] }
   expect traced(editions, "c", 1905, 3)
     == Outcome { names: "c", steps: "3 c accepted (c)", doubts: [:label_unlisted] }
+}
+
+test "an outdated name gets the splits since it was last accepted, and no earlier ones" {
+  editions: List<Str> = ["a", "a; c; a partly c", "b; c; a synonym-of b"]
+  expect traced(editions, "a", 1925, 2)
+    == Outcome { names: "b", steps: "1 a accepted (a), 2 a renamed (b)" }
+  expect traced(editions, "a", 1925, 0) == Outcome { names: "a", steps: "1 a accepted (a)" }
+  expect traced(["a", "b; a synonym-of b", "b; c; a synonym-of b; b partly c"], "a", 1925, 2).names
+    == "b c"
+}
+
+test "a name that's only accepted after the label starts from the label's own edition" {
+  expect traced(["b; a synonym-of b", "b; a synonym-of b", "a; b"], "a", 1919, 1)
+    == Outcome { names: "b", steps: "1 a synonym (b)" }
 }
 
 test "a split applies to an older label, even in the first edition that has its name" {
