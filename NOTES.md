@@ -1,13 +1,8 @@
 # Notes
 
 ## Open questions
-- **Can two editions share a year?** A label gives only a year, so an edition is known by its year (1 to 9999), and a second one in the same year is refused.
-- **How does an edition say that a species was split?** The spec gives no format. Here a name may be a synonym of several names, or may stay accepted and have a `partly` row. That row counts as a split in every edition that has it, since a repeat can't be told from a second move. A synonym that's accepted again, or moved to another species, also counts as a split of the species that had it. Where the editions can be read two ways, the trace gives more names and asks for a curator.
 - **Does a trace keep a name that's let go after the trace has reached its species?** Here it does. With `x synonym-of a` in 1900, `a` alone in 1910, `a` divided between `b` and `c` in 1920, and `x` accepted in 1930, a label `a` of 1912 gives `b`, `c` and `x`. It would if 1910 had repeated the synonym, so rule 7 asks for it. A label `b` of 1922 gives just `b`.
 - **Does a name that's left out stay with a species that's dropped and later comes back?** Here it's let go, since the species' own name stands for no species in the edition that drops it. So a label from after the species' return isn't marked when that name is accepted again.
-- **Is a label of an edition's own year written before it or after it?** Here it's after, so that edition's `partly` rows don't mark it.
-- **Must a pack that reports a failure always leave the old index?** If the disk fails on the very last sync, the new index is already in place, whole, and `pack` exits with 1. Putting the old one back would take a second save to the disk that has just failed.
-- **Does a split that was later undone still need a curator?** The spec says that a split species is marked, so it is, even if only one name is left.
 
 ## Rules that must always hold
 1. An edition comes back byte for byte as it was supplied.
