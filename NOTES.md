@@ -1,8 +1,7 @@
 # Notes
 
 ## Open questions
-- **Does a trace keep a name that's let go after the trace has reached its species?** Here it does. With `x synonym-of a` in 1900, `a` alone in 1910, `a` divided between `b` and `c` in 1920, and `x` accepted in 1930, a label `a` of 1912 gives `b`, `c` and `x`. It would if 1910 had repeated the synonym, so rule 7 asks for it. A label `b` of 1922 gives just `b`.
-- **Does a name that's left out stay with a species that's dropped and later comes back?** Here it's let go, since the species' own name stands for no species in the edition that drops it. So a label from after the species' return isn't marked when that name is accepted again.
+None.
 
 ## Rules that must always hold
 1. An edition comes back byte for byte as it was supplied.
@@ -13,12 +12,19 @@
 6. A damaged index is refused, and a pack that's refused leaves the old index as it was. One that's killed or meets a failing disk leaves the old index or the whole new one.
 7. If a synonym stands for the same one species in two editions running, and is then left out of the second, no forward trace of another name loses an answer or becomes unmarked.
 8. A label with an outdated name gets the same names as a label from the last edition before it that accepted the name, and is marked whenever that one is.
+9. Every label in a drawer comes out once, in order and unchanged, and its answer doesn't depend on the other labels.
+10. A label is `same` or `changed` only if it has one reading, and `trace` gives that reading the same one answer, unmarked, for every year allowed.
 
 ## Other rules
-- Names and authors are compared byte for byte, so case, accents and parentheses all count. Only an ASCII space is a space: a no-break space is taken as part of a word. Every name needs an author, even if that's `Anon.`.
+- Except where `drawer` reads a label, names and authors are compared byte for byte, so case, accents and parentheses all count. Only an ASCII space is a space: a no-break space is taken as part of a word. Every name needs an author, even if that's `Anon.`.
 - A name's first word is its genus word, or the name of a higher group. All the rest is its species word, so a subspecies is a name of its own.
 - `pack` refuses the first bad row that it finds, with its file and line. A row is bad if it's repeated, isn't UTF-8, has a control character or a stray space, links a name to itself, gives a name a second parent, makes an accepted name a synonym, or puts a group inside itself.
 - `pack` replaces only an index or an empty file. To add an edition, pack them all again.
 - `list` and `--to` take the exact year of an edition. A label's year may be any from 1 to 9999.
 - If a trace starts in an edition that's later than the label, that edition's `partly` rows count.
 - Moving a species to another group, with no change of name, isn't a step. An answer shows its groups in the edition that was asked for.
+- A drawer's table needn't be UTF-8, and has no comments or quoting. A CR at the very end counts as a line ending. Spaces around a column's name are ignored, and a cell past the last column is one too many even if it's empty.
+- Only an empty author cell is "no author" to `trace`. One with just spaces or punctuation fits any author, but the name's case is then ignored too.
+- An author's words must match in order. An author that's only a year has a word, so `1850` doesn't fit `Holt, 1850`.
+- A drawer's years are plain digits, and may have zeros in front. A sign, or a space inside a range, makes a `bad year`.
+- `year matters` compares the names in the answers, and not their marks.
