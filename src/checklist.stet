@@ -55,7 +55,7 @@ pub table Problem   | message: Str {
 
 pub data Mistake { line_number: Int, problem: Problem }
 
-const byte_order_mark: [u8; 3] = [0xEF, 0xBB, 0xBF]
+pub const byte_order_mark: [u8; 3] = [0xEF, 0xBB, 0xBF]
 const plain_ascii = ascii_set_where(c => c is ' '..='~' | '\t')
 
 // Lines are only counted once something is wrong.
