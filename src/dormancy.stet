@@ -7,7 +7,7 @@ must not panic
 
 import ./column { Damaged }
 import ./index { Index }
-import ./lineage
+import ./lineage { only_one }
 import ./links { NameId }
 import ./span { Edition }
 
@@ -121,8 +121,4 @@ fn is_in_gap(index: Index, name: NameId, edition: Edition) -> Bool fails Damaged
   not lineage.is_listed(index, name, edition)
     and index.last_listing(name, index.newest) is some(last)
     and last > edition
-}
-
-fn only_one(species: [NameId]) -> NameId? {
-  if species is [only] { only } else { none }
 }

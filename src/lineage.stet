@@ -114,6 +114,10 @@ pub fn accepted_for(index: Index, name: NameId, edition: Edition) -> List<NameId
   })
 }
 
+pub fn only_one(species: [NameId]) -> NameId? {
+  if species is [only] { only } else { none }
+}
+
 pub fn is_listed(index: Index, name: NameId, edition: Edition) -> Bool fails Damaged {
   not index.links_from(name, edition).is_empty()
 }

@@ -1,0 +1,108 @@
+// What a name is traced to from each year that its label could have.
+//
+// A trace for every edition would be too slow for a drawer. But a trace that reaches an edition
+// with nothing to report goes on just as one that starts there from the same species. So this
+// traces the years that are farthest from the wanted edition first, and reuses what it can.
+import ./checklist { Year }
+import ./column { Damaged }
+import ./crossing { Direction }
+import ./index { Index }
+import ./lineage { only_one }
+import ./links { NameId }
+import ./sheet { Years }
+import ./span { Edition }
+import ./trace { Doubt, Origin, Trace }
+
+const all_years = Years { first: 1, last: 9999 }
+
+// A trace gives these names and marks for each of these years.
+pub data Period { years: Years, names: Set<NameId>, doubts: List<Doubt> }
+
+// Years that a trace can't tell apart. `species` is what it starts with, unless that's several.
+data Era { years: Years, is_listed: Bool, origin: Origin, species: NameId? }
+
+// The periods are in no particular order.
+pub fn periods_of(index: Index, name: NameId, wanted: Edition) -> List<Period> fails Damaged {
+  eras = eras_of(index, name)
+  earlier = eras.filter(era => era.origin.edition <= wanted)
+  later = eras.filter(era => era.origin.edition > wanted)
+  trace_eras(index, earlier, wanted, :forward) + trace_eras(index, later.reversed(), wanted, :back)
+}
+
+// Returns an era for any years before the name is first listed, and one for each edition from then
+// on. Their origins are those of `trace.starting_edition`, found in one pass.
+fn eras_of(index: Index, name: NameId) -> List<Era> fails Damaged {
+  years = index.years()
+  var eras = List<Era>(), was_accepted = false
+  for number, first in years {
+    edition = Edition.of(number) else fail Damaged {}
+    last = if years.get(number + 1) is some(next) { next - 1 } else { all_years.last }
+    in_force = Years { first, last: Year.of(last) else fail Damaged {} }
+    meanings = lineage.accepted_for(index, name, edition)
+    (is_listed, is_accepted) = (not meanings.is_empty(), meanings == [name])
+    if is_listed and eras.is_empty() and Year.of(first - 1) is some(year_before) {
+      eras.push(era_before(index, name, edition, year_before))
+    }
+
+    if is_accepted or is_listed and not was_accepted {
+      origin = Origin { label: name, edition, is_after_label: false }
+      eras.push(Era { years: in_force, is_listed, origin, species: only_one(meanings) })
+      was_accepted = is_accepted
+    } else if eras.last() is some(previous) {
+      eras.push(Era { ..previous, years: in_force, is_listed })
+    }
+  }
+
+  if eras.is_empty() { fail Damaged {} }  // A name only gets into the index by being listed.
+  eras
+}
+
+// Returns the era that ends with `last`, just before the first edition that lists the name.
+fn era_before(index: Index, name: NameId, edition: Edition, last: Year) -> Era fails Damaged {
+  Era {
+    years: Years { ..all_years, last },
+    is_listed: false,
+    origin: Origin { label: name, edition, is_after_label: true },
+    species: only_one(crossing.listed_as(index, name, edition, :forward).into_list()),
+  }
+}
+
+// Each era has to be next to the one before it, and start no farther from the wanted edition.
+fn trace_eras(index: Index, eras: [Era], wanted: Edition, direction: Direction) -> List<Period>
+    fails Damaged {
+  var periods = List<Period>(), latest: (Era, Trace)? = none
+  for era in eras {
+    if latest is some((source, traced)) and can_reuse(traced, source, era, direction) {
+      add_period(edit periods, era, traced)
+    } else {
+      fresh = trace.follow(index, era.origin.label, era.years.first, wanted)
+      add_period(edit periods, era, fresh)
+      latest = (era, fresh)
+    }
+  }
+
+  periods
+}
+
+// Whether the trace that was made for `source` has the names and marks of `era`'s too.
+fn can_reuse(traced: Trace, source: Era, era: Era, direction: Direction) -> Bool {
+  if era.origin == source.origin { return true }
+  if era.species is none or era.species != source.species { return false }
+  traced.steps[1..].all(step => match direction {
+    // A name that's left out stays with its species, so a later start has the same ties.
+    :forward => step.edition > era.origin.edition or step.change is :tied | :still_tied
+    :back => step.edition < era.origin.edition
+  })
+}
+
+// Stretches the last period over the era if nothing else differs, to save memory.
+fn add_period(edit periods: List<Period>, era: Era, traced: Trace) {
+  var doubts = traced.doubts.filter(doubt => doubt != :label_unlisted)
+  if not era.is_listed { doubts.insert(0, :label_unlisted) }
+  if edit periods.last() is some(last) and last.names == traced.names and last.doubts == doubts {
+    last.years.first = min(last.years.first, era.years.first)
+    last.years.last = max(last.years.last, era.years.last)
+  } else {
+    periods.push(Period { years: era.years, names: traced.names, doubts })
+  }
+}

@@ -1,0 +1,60 @@
+import ./model { Checklist, Entry, Number, index_of }
+import ./samples { edition, id_of, index_file }
+
+// Each year has just one period, which has the names and marks that a trace gives.
+fn check_against_traces(file: [u8], years: [Year]) {
+  index = index.open(file)
+  for number in 0..index.names.genus.size {
+    name = NameId(number)
+    for wanted in 0..=index.newest {
+      periods = periods_of(index, name, wanted)
+      for year in years {
+        traced = trace.follow(index, name, year, wanted)
+        found = periods.filter(period => period.years.has(year))
+        expect found.map(period => (period.names, period.doubts)) == [(traced.names, traced.doubts)]
+      }
+    }
+  }
+}
+
+const model_years: List<Year> = [1, 1899, 1900, 1901, 1902, 1903, 1904, 1905, 1906, 9999]
+
+test "every year's period agrees with its trace, in arbitrary editions" (lists: [Checklist; 5]) {
+  check_against_traces(index_of(lists), model_years)
+}
+
+// Traces are seldom reused unless most names stay as they are.
+test "every year's period agrees with its trace, when each edition changes one name" (
+  first: Checklist,
+  changes: [(Number, Entry); 6],
+) {
+  var lists: List<Checklist> = [first], list = first
+  for (name, entry) in changes {
+    list[name] = entry
+    lists.push(list)
+  }
+
+  check_against_traces(index_of(lists), model_years)
+}
+
+test "a trace isn't reused past a tie, a part or a move that another start wouldn't share" {
+  editions = each(
+    "a; x | a | a | a; x synonym-of a",
+    "a; x synonym-of a | a | a | a; x",
+    "a; b; a partly b | a; b | a; b; a partly b | a; b",
+    "a; b; x synonym-of a | a; b | a; b; x synonym-of b | a; b; x synonym-of a; x synonym-of b",
+    "a; b; x synonym-of a; x synonym-of b | a; b; x synonym-of a; x synonym-of b | | x",
+  )
+    .split('|')
+    .list()
+  years = each([1, 2, 1900, 9999], [2, 1900, 1910, 9998])
+  file = index_file(List.filled_by(4, e => edition(years[e], editions[e])))
+  check_against_traces(file, [1, 2, 3, 1899, 1900, 1909, 1910, 9997, 9998, 9999])
+}
+
+test "a name that never changes has one period, and another from before it was listed" {
+  file = index_file([edition(1900, "a"), edition(1910, "a"), edition(1920, "a")])
+  index = index.open(file)
+  periods = periods_of(index, id_of(index, "a") else panic("it's listed"), 2)
+  expect periods.map(period => (period.years.first, period.years.last)) == [(1, 1899), (1900, 9999)]
+}
