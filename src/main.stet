@@ -4,12 +4,14 @@ import io
 import system
 import ./checklist { Year }
 import ./column { Damaged }
+import ./drawer
 import ./encoder
 import ./index { Index, NotAnIndex }
 import ./links { NameId }
 import ./listing
 import ./packer { Packer }
 import ./report { Report }
+import ./sheet
 import ./span { Edition }
 
 // Packs the editions of a species checklist into one index, and traces old names through them.
@@ -17,6 +19,8 @@ type Command =
   | pack(editions: EditionFiles, Pack)  // make an index of these editions, oldest first
   // follow the name on a label of that year
   | trace(index: cli.File, name: Text, year: Year, Trace)
+  // answer a table of labels, as they're written
+  | drawer(index: cli.File, file: cli.File, Drawer)
   | list(index: cli.File, year: Year)  // print an edition exactly as it was supplied
   | info(index: cli.File)              // print an index's editions, and how much it holds
 
@@ -29,11 +33,16 @@ data Trace {
   to: Year?,      // the edition to find the name in, if not the newest
 }
 
+data Drawer {
+  to: Year?,  // the edition to find the names in, if not the newest
+}
+
 type EditionFiles = List<cli.File> where it.size > 0
 
 Command is cli.Cli
 Pack is cli.Cli { out as "-o --out INDEX" }
 Trace is cli.Cli { author as "--author AUTHOR", to as "--to YEAR" }
+Drawer is cli.Cli { to as "--to YEAR" }
 
 // No file is changed but by `pack`, and then only by a save that's all or nothing.
 claim never uses files except [files.read, io.save]
@@ -94,6 +103,7 @@ fn print_from(file: cli.File, query: fn(Index) -> Report fails Damaged | Refusal
   }
 
   io.with_stdout(add => add(output.text))
+  if output.summary is some(summary) { io.print_error(summary) }
   if output.needs_curator { curator_exit_code } else { 0 }
 }
 
@@ -102,6 +112,10 @@ fn edition_of(index: Index, year: Year) -> Edition {
   Edition(years.find(year) else fail Refusal {
     message: "there's no edition of {year}; the index has {years.map(each => "{each}").join(", ")}",
   })
+}
+
+fn wanted_edition(index: Index, to: Year?) -> Edition {
+  if to is some(year) { edition_of(index, year) } else { index.newest }
 }
 
 // Returns the names that a label may mean: all that have its words, or just its author's.
@@ -140,8 +154,23 @@ fn names_for(index: Index, words: Str, author: Text?) -> List<NameId> {
 }
 
 fn resolve(index: Index, words: Str, year: Year, options: Trace) -> Report {
-  wanted = if options.to is some(to) { edition_of(index, to) } else { index.newest }
+  wanted = wanted_edition(index, options.to)
   report.resolution(index, names_for(index, words, options.author), year, wanted)
+}
+
+// Returns the exit code.
+fn print_drawer(index_file: cli.File, file: cli.File, options: Drawer) -> u8 {
+  text = io.read(file.path())
+  labels = sheet.parse(text) catch e {
+    fail match e {
+      :missing(heading) => Refusal { message: "{file.text()} has no {heading.name} column" }
+      :repeated(heading) => Refusal {
+        message: "{file.text()} has more than one {heading.name} column",
+      }
+    }
+  }
+
+  print_from(index_file, index => drawer.resolve(index, labels, wanted_edition(index, options.to)))
 }
 
 // Returns the exit code.
@@ -153,6 +182,7 @@ fn run(command: Command) -> u8 {
     }
     :trace(file, words, year, options) =>
       print_from(file, index => resolve(index, words, year, options))
+    :drawer(index_file, file, options) => print_drawer(index_file, file, options)
     :list(file, year) =>
       print_from(file, index => Report { text: listing.text_of(index, edition_of(index, year)) })
     :info(file) => print_from(file, index => Report { text: report.contents(index) })

@@ -8,7 +8,8 @@ import ./links { NameId }
 import ./span { Edition }
 import ./trace { Doubt, Trace }
 
-pub data Report { text: List<u8>, needs_curator: Bool = false }
+// `summary` is a line for standard error.
+pub data Report { text: List<u8>, needs_curator: Bool = false, summary: Text? = none }
 
 pub fn contents(index: Index) -> List<u8> fails Damaged {
   var out = List<u8>()
@@ -100,7 +101,7 @@ fn write_names(edit out: List<u8>, index: Index, traced: Trace, edition: Edition
   }
 }
 
-fn full_name(index: Index, id: NameId) -> List<u8> fails Damaged {
+pub fn full_name(index: Index, id: NameId) -> List<u8> fails Damaged {
   var text = List<u8>()
   index.name(id).write(edit text, ' ')
   text
