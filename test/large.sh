@@ -1,6 +1,6 @@
 #!/bin/sh
-# Packs a large checklist with the built program, lists every edition, and traces some labels.
-# Set SPECIES and EDITIONS to try other sizes.
+# Packs a large checklist with the built program, lists every edition, traces some labels and
+# answers a large drawer. Set SPECIES and EDITIONS to try other sizes.
 set -eu
 
 species=${SPECIES:-200000}
@@ -63,3 +63,30 @@ code=0
 "$PROGRAM" trace index 'Vba lyzazace' 1900 > out || code=$?
 [ "$code" = 3 ]
 [ "$(grep -c 'Life > Vba' out)" = 2 ]
+
+# Half of the species get a label. Each has its genus shortened to the one letter that they all
+# share, and a range that takes in every edition.
+awk -F '\t' -v most=$((species / 2)) '
+  BEGIN { print "name\tauthor\tyear\tmeant" }
+  NR > 1 && $1 ~ / / && count++ < most {
+    split($1, words, " ")
+    split($2, author, ",")
+    print "V. " toupper(words[2]) "\t" author[1] "\t1900-9999\t" $1 " " $2
+  }' 1900.tsv > labels
+
+code=0
+timeout 120 "$PROGRAM" drawer index labels > out 2> summary || code=$?
+[ "$code" = 3 ]
+cut -f 5- out | cmp - labels
+
+# Of each 19 species there, the first is renamed, the second split and the third merged.
+awk -F '\t' '
+  NR > 1 {
+    place = (NR - 2) % 19
+    status = place == 1 ? "curator" : place < 3 ? "changed" : "same"
+    if ($1 != status || $3 != $8) { print "wrong: " $0; exit }
+    n[status]++
+  }
+  END {
+    printf "same %d, changed %d, curator %d, unknown 0, bad 0\n", n["same"], n["changed"], n["curator"]
+  }' out | diff - summary

@@ -71,3 +71,16 @@ In the 9999 edition:
   Dd Holt
 CURATOR: the species is split in the 9999 edition
 END
+
+# A label may allow every one of the editions.
+printf 'name\tyear\naa\t1-9999\nbb\t\ncc\t\n' > labels
+code=0
+timeout 120 "$PROGRAM" drawer index labels > out || code=$?
+[ "$code" = 3 ]
+tr '\t' '|' < out > cells
+diff - cells <<END
+status|answer|read as|notes|name|year
+curator|Bb Holt; Cc Holt; Dd Holt|Aa Holt|split 9999; unlisted|aa|1-9999
+curator|Bb Holt; Cc Holt; Dd Holt|Bb Holt|split 9999; year matters|bb|
+same|Cc Holt|Cc Holt||cc|
+END
