@@ -45,8 +45,27 @@ fn question_in(index: Index, lexicon: Lexicon, columns: Columns, row: [u8]) -> Q
 // Each name's periods are worked out once, however many labels may mean it.
 fn timelines_for(index: Index, questions: [Question], wanted: Edition) -> Map<NameId, List<Period>>
     fails Damaged {
+  // What a reading is traced to doesn't depend on the other labels.
+  claim if succeeds {
+    every name, periods in result { periods == timeline.periods_of(index, name, wanted) }
+  }
+
+  claim if succeeds {
+    every question in questions {
+      if question is :traceable(found, _) {
+        every name in found { result.has(name) }
+      }
+    }
+  }
+
   var names = Set<NameId>()
-  for question in questions {
+  for done, question in questions {
+    invariant every each in questions[..done] {
+      if each is :traceable(found, _) {
+        every name in found { names.has(name) }
+      }
+    }
+
     if question is :traceable(found, _) { names.extend(found) }
   }
 

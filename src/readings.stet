@@ -32,9 +32,21 @@ pub fn Lexicon.new(index: Index) -> Lexicon fails Damaged {
   Lexicon { by_words, by_words_and_author }
 }
 
+spec fn is_exact(index: Index, id: NameId, name: [u8], author: [u8]) -> Bool {
+  parts = checklist.split_words(name)
+  index.names_called(parts.0, parts.1) returns called
+    and called.has(id)
+    and (author.is_empty() or index.name(id) returns listed and listed.author == author)
+}
+
 // `author` is empty if the label has none.
 pub fn Lexicon.readings(self, index: Index, name: [u8], author: [u8]) -> List<NameId>
     fails Damaged {
+  // If `trace` would take the label as it's written, these are just the names that it follows.
+  claim if succeeds and any id: NameId { is_exact(index, id, name, author) } {
+    every id: NameId { result.has(id) == is_exact(index, id, name, author) }
+  }
+
   (genus, species) = checklist.split_words(name)
   called = index.names_called(genus, species)
   exact = called.filter(id => author.is_empty() or index.name(id).author == author)

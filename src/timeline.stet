@@ -18,11 +18,28 @@ const all_years = Years { first: 1, last: 9999 }
 // A trace gives these names and marks for each of these years.
 pub data Period { years: Years, names: Set<NameId>, doubts: List<Doubt> }
 
+pub spec fn has_year(periods: [Period], year: Year) -> Bool {
+  any period in periods { period.years.has(year) }
+}
+
 // Years that a trace can't tell apart. `species` is what it starts with, unless that's several.
 data Era { years: Years, is_listed: Bool, origin: Origin, species: NameId? }
 
+spec fn is_in_era(eras: [Era], year: Year) -> Bool {
+  any era in eras { era.years.has(year) }
+}
+
 // The periods are in no particular order.
 pub fn periods_of(index: Index, name: NameId, wanted: Edition) -> List<Period> fails Damaged {
+  // No year is passed over.
+  claim if succeeds {
+    every year: Year { has_year(result, year) }
+  }
+
+  claim if succeeds {
+    every period in result { lineage.are_accepted(index, period.names, wanted) }
+  }
+
   eras = eras_of(index, name)
   earlier = eras.filter(era => era.origin.edition <= wanted)
   later = eras.filter(era => era.origin.edition > wanted)
@@ -32,9 +49,19 @@ pub fn periods_of(index: Index, name: NameId, wanted: Edition) -> List<Period> f
 // Returns an era for any years before the name is first listed, and one for each edition from then
 // on. Their origins are those of `trace.starting_edition`, found in one pass.
 fn eras_of(index: Index, name: NameId) -> List<Era> fails Damaged {
+  claim if succeeds {
+    every year: Year { is_in_era(result, year) }
+  }
+
   years = index.years()
   var eras = List<Era>(), was_accepted = false
   for number, first in years {
+    invariant every year: Year {
+      if not eras.is_empty() and (number == years.size or year < years[number]) {
+        is_in_era(eras, year)
+      }
+    }
+
     edition = Edition.of(number) else fail Damaged {}
     last = if years.get(number + 1) is some(next) { next - 1 } else { all_years.last }
     in_force = Years { first, last: Year.of(last) else fail Damaged {} }
@@ -70,8 +97,21 @@ fn era_before(index: Index, name: NameId, edition: Edition, last: Year) -> Era f
 // Each era has to be next to the one before it, and start no farther from the wanted edition.
 fn trace_eras(index: Index, eras: [Era], wanted: Edition, direction: Direction) -> List<Period>
     fails Damaged {
+  claim if succeeds {
+    every year: Year {
+      if is_in_era(eras, year) { has_year(result, year) }
+    }
+  }
+
+  claim if succeeds {
+    every period in result { lineage.are_accepted(index, period.names, wanted) }
+  }
+
   var periods = List<Period>(), latest: (Era, Trace)? = none
   for era in eras {
+    invariant every period in periods { lineage.are_accepted(index, period.names, wanted) }
+    invariant if latest is some((_, traced)) { lineage.are_accepted(index, traced.names, wanted) }
+
     if latest is some((source, traced)) and can_reuse(traced, source, era, direction) {
       add_period(edit periods, era, traced)
     } else {
@@ -97,6 +137,15 @@ fn can_reuse(traced: Trace, source: Era, era: Era, direction: Direction) -> Bool
 
 // Stretches the last period over the era if nothing else differs, to save memory.
 fn add_period(edit periods: List<Period>, era: Era, traced: Trace) {
+  claim every year: Year {
+    if era.years.has(year) or has_year(old periods, year) { has_year(periods, year) }
+  }
+
+  claim every period in periods {
+    identical(period.names, traced.names)
+      or any was in old periods { identical(period.names, was.names) }
+  }
+
   var doubts = traced.doubts.filter(doubt => doubt != :label_unlisted)
   if not era.is_listed { doubts.insert(0, :label_unlisted) }
   if edit periods.last() is some(last) and last.names == traced.names and last.doubts == doubts {

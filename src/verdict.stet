@@ -1,4 +1,5 @@
 // Decides what to tell of one label, given its readings and what they're traced to.
+import ./checklist { Year }
 import ./links { NameId }
 import ./sheet { BadRow, Years }
 import ./timeline { Period }
@@ -22,6 +23,10 @@ pub data Verdict {
 }
 
 pub fn decide(question: Question, timelines: Map<NameId, List<Period>>) -> Verdict {
+  proved require if question is :traceable(readings, _) {
+    every reading in readings { timelines.has(reading) }
+  }
+
   match question {
     :traceable(readings, years) => combine(readings, years, timelines)
     :untraceable(obstacle) => Verdict {
@@ -31,18 +36,48 @@ pub fn decide(question: Question, timelines: Map<NameId, List<Period>>) -> Verdi
   }
 }
 
+// Whether the names and notes have every answer and mark of the periods that are allowed.
+spec fn tell_all(names: Set<NameId>, notes: Set<Note>, periods: [Period], years: Years?) -> Bool {
+  every period in periods {
+    if is_allowed(period, years) { tell_of(names, notes, period) }
+  }
+}
+
+spec fn tell_of(names: Set<NameId>, notes: Set<Note>, period: Period) -> Bool {
+  names.has_all(period.names) and every doubt in period.doubts { notes.has(:mark(doubt)) }
+}
+
+// Whether each period that's allowed has just these names, and no mark.
+spec fn all_give(periods: [Period], years: Years?, names: Set<NameId>) -> Bool {
+  every period in periods {
+    if is_allowed(period, years) { period.doubts.is_empty() and period.names == names }
+  }
+}
+
 fn combine(readings: [NameId], years: Years?, timelines: Map<NameId, List<Period>>) -> Verdict {
-  var names = Set<NameId>(), notes = Set<Note>()
-  if readings.size > 1 { notes.add(:ambiguous) }
-  for reading in readings {
-    allowed = timelines[reading].filter(period => is_allowed(period, years))
-    for period in allowed {
-      names.add_all(period.names)
-      notes.extend(period.doubts.map(doubt => Note.mark(doubt)))
-      if period.names != allowed[0].names { notes.add(:year_matters) }
-    }
+  proved require every reading in readings { timelines.has(reading) }
+
+  // No answer or mark of any reading, in any year allowed, is lost.
+  claim every reading in readings {
+    tell_all(result.names, result.notes, timelines[reading], years)
   }
 
+  // A label is only cleared if there's nothing to choose between, and no mark.
+  claim if result.status != :curator {
+    readings.size <= 1
+      and every reading in readings { all_give(timelines[reading], years, result.names) }
+  }
+
+  var names = Set<NameId>(), notes = Set<Note>()
+  for done, reading in readings {
+    invariant every each in readings[..done] { tell_all(names, notes, timelines[each], years) }
+    invariant if done == 0 { names.is_empty() }
+    invariant if done == 1 and notes.is_empty() { all_give(timelines[readings[0]], years, names) }
+
+    add_reading(timelines[reading], years, edit names, edit notes)
+  }
+
+  if readings.size > 1 { notes.add(:ambiguous) }
   status: Status = if not notes.is_empty() {
     :curator
   } else if names.keys() == readings {
@@ -54,9 +89,37 @@ fn combine(readings: [NameId], years: Years?, timelines: Map<NameId, List<Period
   Verdict { status, names, readings, notes }
 }
 
+fn add_reading(periods: [Period], years: Years?, edit names: Set<NameId>, edit notes: Set<Note>) {
+  claim names.has_all(old names) and notes.has_all(old notes)
+  claim tell_all(names, notes, periods, years)
+  claim if (old names).is_empty() and notes.is_empty() { all_give(periods, years, names) }
+
+  allowed = periods.filter(period => is_allowed(period, years))
+  for done, period in allowed {
+    invariant names.has_all(old names) and notes.has_all(old notes)
+    invariant every each in allowed[..done] { tell_of(names, notes, each) }
+    invariant every name in names {
+      (old names).has(name) or any each in allowed { each.names.has(name) }
+    }
+
+    names.add_all(period.names)
+    notes.extend(period.doubts.map(doubt => Note.mark(doubt)))
+  }
+
+  prove every period in allowed {
+    period.doubts.is_empty() or notes.has(:mark(period.doubts[0]))
+  }
+
+  if allowed.any(period => period.names != allowed[0].names) { notes.add(:year_matters) }
+}
+
 // An undated label allows the editions that list its reading, whose periods are the ones that
 // aren't marked as unlisted.
 fn is_allowed(period: Period, years: Years?) -> Bool {
+  claim every year: Year {
+    if years is some(given) and given.has(year) and period.years.has(year) { result }
+  }
+
   range = years else return not period.doubts.has(:label_unlisted)
   range.first <= period.years.last and period.years.first <= range.last
 }
