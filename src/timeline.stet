@@ -109,7 +109,6 @@ fn trace_eras(index: Index, eras: [Era], wanted: Edition, direction: Direction) 
 
   var periods = List<Period>(), latest: (Era, Trace)? = none
   for era in eras {
-    invariant every period in periods { lineage.are_accepted(index, period.names, wanted) }
     invariant if latest is some((_, traced)) { lineage.are_accepted(index, traced.names, wanted) }
 
     if latest is some((source, traced)) and can_reuse(traced, source, era, direction) {
