@@ -1,7 +1,8 @@
 # Notes
 
 ## Open questions
-None.
+- Should a label with several readings and one name for its answer be cleared even if a trace is marked `split`, `merger` or `no name`? The ticket that clears such labels could be read so, but the only mark that it lets off by name is `unlisted`. So rules 2 and 10 are kept, and the row stays with a curator, with all its notes. That happens if a split was undone, or if one reading was dropped, so that the one name is only another reading's.
+- A label isn't cleared "if every one of its readings is `unlisted` in some year allowed". Must that be the same year for all of them? It's taken not to be. So a range stays with a curator if it begins before the new name was listed and ends after the old one was left out, though each of its years might be cleared alone.
 
 ## Rules that must always hold
 1. An edition comes back byte for byte as it was supplied.
@@ -13,7 +14,9 @@ None.
 7. If a synonym stands for the same one species in two editions running, and is then left out of the second, no forward trace of another name loses an answer or becomes unmarked.
 8. A label with an outdated name gets the same names as a label from the last edition before it that accepted the name, and is marked whenever that one is.
 9. Every label in a drawer comes out once, in order and unchanged, and its answer doesn't depend on the other labels.
-10. A label is `same` or `changed` only if it has one reading, and `trace` gives that reading the same one answer, unmarked, for every year allowed.
+10. A label is `same` or `changed` only if `trace` gives all its readings the same one answer for every year allowed, with no mark but `unlisted`, and gives at least one of them no mark in any of those years.
+11. A label that's cleared has exactly one name for its answer, which the edition asked for accepts.
+12. A label with one reading, which `trace` gives the same one answer, unmarked, for every year allowed, is always cleared: it's `same` if that's the reading, and otherwise `changed`. One that's cleared with several readings is always `changed`.
 
 ## Other rules
 - Except where `drawer` reads a label, names and authors are compared byte for byte, so case, accents and parentheses all count. Only an ASCII space is a space: a no-break space is taken as part of a word. Every name needs an author, even if that's `Anon.`.
