@@ -43,7 +43,7 @@ fn plain_list(items: [Text]) -> Text { Set.of(items).keys().sorted().join("; ") 
 // A plain model of a label's four cells, which makes a trace for every year. It returns none if no
 // edition lists any of the readings.
 fn expected_cells(index: Index, lists: [Checklist], label: Drawn, wanted: Edition) -> Text? {
-  var names = List<Text>(), read_as = List<Text>(), notes = List<Text>()
+  var names = List<Text>(), read_as = List<Text>(), notes = List<Text>(), unlisted = Set<NameId>()
   for number, name in model.names {
     if not label.spelling.readings.words().has(name) { continue }
     id = id_of(index, name) else continue
@@ -55,6 +55,7 @@ fn expected_cells(index: Index, lists: [Checklist], label: Drawn, wanted: Editio
       answer = traced.names.map(each => plain_name(index, each))
       answers.add(plain_list(answer))
       names.append(answer)
+      if traced.doubts.has(:label_unlisted) { unlisted.add(id) }
       notes.append(traced.doubts.map(doubt => match doubt {
         :label_unlisted => "unlisted"
         :split(at) => "split {1900 + at}"
@@ -67,8 +68,12 @@ fn expected_cells(index: Index, lists: [Checklist], label: Drawn, wanted: Editio
   }
 
   if read_as.is_empty() { return none }
-  if read_as.size > 1 { notes.push("ambiguous") }
   (answer, reading) = (plain_list(names), plain_list(read_as))
+  if read_as.size > 1 and Set.of(names).size == 1 and unlisted.size < read_as.size {
+    if notes.all(note => note == "unlisted") { return "changed\t{answer}\t{reading}\t" }
+  }
+
+  if read_as.size > 1 { notes.push("ambiguous") }
   status = if notes.size > 0 { "curator" } else if answer == reading { "same" } else { "changed" }
   "{status}\t{answer}\t{reading}\t{plain_list(notes)}"
 }
@@ -114,4 +119,41 @@ test "lists are in byte order, and don't repeat two names that read alike" {
   ])
   expect body_of(resolved(index.open(file), "a\tHolt\t5", 2)).utf8_lossy()
     == "curator\tZ Holt; a Holt; a b c\ta Holt\tsplit 1000; split 999\ta\tHolt\t5\n"
+}
+
+// Returns the four cells of the label `a`, which both Holt and Marsh have used. The editions have
+// bars between them, and are those of 1900, 1901 and so on.
+fn homonym_cells(editions: Str, years: Str, wanted: Edition) -> Text {
+  rows = editions.split('|').list()
+  file = index_file(List.filled_by(rows.size, e => edition(1900 + e, rows[e])))
+  printed = body_of(resolved(index.open(file), "a\t\t{years}", wanted)).utf8_lossy()
+  printed.split('\t').list()[..4].join("|")
+}
+
+test "a split that was undone needs a curator, though the readings come to one name" {
+  editions = "a; a/Marsh synonym-of a | a; b; a partly b | a; b synonym-of a; a/Marsh synonym-of a"
+  expect homonym_cells(editions, "1900", 2)
+    == "curator|a Holt|a Holt; a Marsh|ambiguous; split 1901"
+  expect homonym_cells(editions, "1902", 0)
+    == "curator|a Holt|a Holt; a Marsh|ambiguous; merger 1901"
+  expect homonym_cells(editions, "1902", 2) == "changed|a Holt|a Holt; a Marsh|"
+}
+
+test "a reading that was dropped isn't given another reading's name" {
+  expect homonym_cells("a; a/Marsh | a", "1900", 1)
+    == "curator|a Holt|a Holt; a Marsh|ambiguous; no name 1901"
+  expect homonym_cells("a; a/Marsh | a", "1901", 1)
+    == "curator|a Holt|a Holt; a Marsh|ambiguous; no name 1901; unlisted"
+  expect homonym_cells("a; a/Marsh | b", "1900", 1)
+    == "curator||a Holt; a Marsh|ambiguous; no name 1901"
+  expect homonym_cells("a; a/Marsh | a | a; a/Marsh synonym-of a", "1900", 2)
+    == "curator|a Holt|a Holt; a Marsh|ambiguous; no name 1901"
+}
+
+test "one reading has to be listed in every year allowed" {
+  editions = "a | a/Marsh; a synonym-of a/Marsh | a/Marsh"
+  expect homonym_cells(editions, each("", "1900-1901", "1901-1902"), 2)
+    == "changed|a Marsh|a Holt; a Marsh|"
+  expect homonym_cells(editions, each("1899", "1899-1901", "1900-1902"), 2)
+    == "curator|a Marsh|a Holt; a Marsh|ambiguous; unlisted"
 }

@@ -612,3 +612,162 @@ test "no table is printed if the header, file, index or edition can't be used" w
       == refusal("there's no edition of 1950; the index has 1905, 1930, 1965, 2000")
   })
 }
+
+// The machine starts with a table of labels, and an index in which species move between two genera
+// that have the same initial.
+fn with_moves(labels: Str, scene: fn()) {
+  oldest = """
+    edition 1905
+    Vespa alba\tHolt, 1852
+    Vespa gilva\tQuill, 1899
+    Vespa nivea\tOakes, 1890
+    Vespa rufa\tMarsh, 1871
+    Vulpina alba\tHolt, 1850
+    Vulpina nivea\tOakes, 1888
+
+    """
+  middle = """
+    edition 1930
+    Vespa alba\tHolt, 1852
+    Vespa gilva\tQuill, 1899\tsynonym-of\tVulpina gilva\t(Quill, 1899)
+    Vespa nivea\tOakes, 1890
+    Vespa rufa\tMarsh, 1871\tsynonym-of\tVulpina rufa\t(Marsh, 1871)
+    Vulpina alba\tHolt, 1850
+    Vulpina gilva\t(Quill, 1899)
+    Vulpina nivea\tOakes, 1888
+    Vulpina rufa\t(Marsh, 1871)
+
+    """
+  newest = """
+    edition 1965
+    Vespa alba\tHolt, 1852
+    Vespa nivea\tOakes, 1890\tsynonym-of\tVulpina alba\tHolt, 1850
+    Vespa rufa\tMarsh, 1871\tsynonym-of\tVulpina rufa\t(Marsh, 1871)
+    Vulpina alba\tHolt, 1850
+    Vulpina australis\tIbsen, 1961
+    Vulpina borealis\tIbsen, 1961
+    Vulpina gilva\t(Quill, 1899)\tsynonym-of\tVulpina australis\tIbsen, 1961
+    Vulpina gilva\t(Quill, 1899)\tsynonym-of\tVulpina borealis\tIbsen, 1961
+    Vulpina nivea\tOakes, 1888\tsynonym-of\tVulpina alba\tHolt, 1850
+    Vulpina rufa\t(Marsh, 1871)
+
+    """
+  scenarios.run(main, autostart: false, () => {
+    write_file("1905", oldest)
+    write_file("1930", middle)
+    write_file("1965", newest)
+    write_file("labels", labels)
+    expect run_command("pack 1905 1930 1965 -o moves") == CommandResult {}
+    scene()
+  })
+}
+
+test "a label whose readings all come to one name is changed" with scenarios {
+  labels = """
+    number\tname\tauthor\tyear
+    F1\tV. rufa\tMarsh\t1940
+    F2\tV. rufa\tMarsh\t1912
+    F3\tv. Nivea\t\t1912
+    F4\tVulpina rufa\tMarsh\t1940
+
+    """
+  with_moves(labels, () => {
+    expect run_command("drawer moves labels") == CommandResult {
+      exit_code: 0,
+      stdout: """
+        status\tanswer\tread as\tnotes\tnumber\tname\tauthor\tyear
+        changed\tVulpina rufa (Marsh, 1871)\tVespa rufa Marsh, 1871; Vulpina rufa (Marsh, 1871)\t\tF1\tV. rufa\tMarsh\t1940
+        changed\tVulpina rufa (Marsh, 1871)\tVespa rufa Marsh, 1871; Vulpina rufa (Marsh, 1871)\t\tF2\tV. rufa\tMarsh\t1912
+        changed\tVulpina alba Holt, 1850\tVespa nivea Oakes, 1890; Vulpina nivea Oakes, 1888\t\tF3\tv. Nivea\t\t1912
+        same\tVulpina rufa (Marsh, 1871)\tVulpina rufa (Marsh, 1871)\t\tF4\tVulpina rufa\tMarsh\t1940
+
+        """,
+      stderr: "same 1, changed 3, curator 0, unknown 0, bad 0\n",
+    }
+  })
+}
+
+test "readings that come to several names in the edition asked for need a curator" with scenarios {
+  labels = """
+    name\tauthor\tyear
+    V. alba\tHolt\t1912
+    V. gilva\tQuill\t1912
+    V. rufa\tMarsh\t1912
+
+    """
+  with_moves(labels, () => {
+    expect run_command("drawer moves labels") == CommandResult {
+      exit_code: 3,
+      stdout: """
+        status\tanswer\tread as\tnotes\tname\tauthor\tyear
+        curator\tVespa alba Holt, 1852; Vulpina alba Holt, 1850\tVespa alba Holt, 1852; Vulpina alba Holt, 1850\tambiguous\tV. alba\tHolt\t1912
+        curator\tVulpina australis Ibsen, 1961; Vulpina borealis Ibsen, 1961\tVespa gilva Quill, 1899; Vulpina gilva (Quill, 1899)\tambiguous; split 1965; unlisted\tV. gilva\tQuill\t1912
+        changed\tVulpina rufa (Marsh, 1871)\tVespa rufa Marsh, 1871; Vulpina rufa (Marsh, 1871)\t\tV. rufa\tMarsh\t1912
+
+        """,
+      stderr: "same 0, changed 1, curator 2, unknown 0, bad 0\n",
+    }
+
+    expect run_command("drawer moves labels --to 1930") == CommandResult {
+      exit_code: 3,
+      stdout: """
+        status\tanswer\tread as\tnotes\tname\tauthor\tyear
+        curator\tVespa alba Holt, 1852; Vulpina alba Holt, 1850\tVespa alba Holt, 1852; Vulpina alba Holt, 1850\tambiguous\tV. alba\tHolt\t1912
+        changed\tVulpina gilva (Quill, 1899)\tVespa gilva Quill, 1899; Vulpina gilva (Quill, 1899)\t\tV. gilva\tQuill\t1912
+        changed\tVulpina rufa (Marsh, 1871)\tVespa rufa Marsh, 1871; Vulpina rufa (Marsh, 1871)\t\tV. rufa\tMarsh\t1912
+
+        """,
+      stderr: "same 0, changed 2, curator 1, unknown 0, bad 0\n",
+    }
+  })
+}
+
+test "a label isn't cleared if each of its readings is unlisted in some year" with scenarios {
+  labels = """
+    name\tauthor\tyear
+    V. rufa\tMarsh\t1905-1970
+    V. rufa\tMarsh\t
+    V. rufa\tMarsh\t1904
+    V. rufa\tMarsh\t1900-1940
+    Vulpina rufa\tMarsh\t1912
+
+    """
+  with_moves(labels, () => {
+    expect run_command("drawer moves labels") == CommandResult {
+      exit_code: 3,
+      stdout: """
+        status\tanswer\tread as\tnotes\tname\tauthor\tyear
+        changed\tVulpina rufa (Marsh, 1871)\tVespa rufa Marsh, 1871; Vulpina rufa (Marsh, 1871)\t\tV. rufa\tMarsh\t1905-1970
+        changed\tVulpina rufa (Marsh, 1871)\tVespa rufa Marsh, 1871; Vulpina rufa (Marsh, 1871)\t\tV. rufa\tMarsh\t
+        curator\tVulpina rufa (Marsh, 1871)\tVespa rufa Marsh, 1871; Vulpina rufa (Marsh, 1871)\tambiguous; unlisted\tV. rufa\tMarsh\t1904
+        curator\tVulpina rufa (Marsh, 1871)\tVespa rufa Marsh, 1871; Vulpina rufa (Marsh, 1871)\tambiguous; unlisted\tV. rufa\tMarsh\t1900-1940
+        curator\tVulpina rufa (Marsh, 1871)\tVulpina rufa (Marsh, 1871)\tunlisted\tVulpina rufa\tMarsh\t1912
+
+        """,
+      stderr: "same 0, changed 2, curator 3, unknown 0, bad 0\n",
+    }
+  })
+}
+
+test "readings may come to one name going back" with scenarios {
+  labels = """
+    name\tauthor\tyear
+    V. rufa\tMarsh\t1970
+    V. gilva\tQuill\t1940
+    V. nivea\tOakes\t1912
+
+    """
+  with_moves(labels, () => {
+    expect run_command("drawer moves labels --to 1905") == CommandResult {
+      exit_code: 3,
+      stdout: """
+        status\tanswer\tread as\tnotes\tname\tauthor\tyear
+        changed\tVespa rufa Marsh, 1871\tVespa rufa Marsh, 1871; Vulpina rufa (Marsh, 1871)\t\tV. rufa\tMarsh\t1970
+        changed\tVespa gilva Quill, 1899\tVespa gilva Quill, 1899; Vulpina gilva (Quill, 1899)\t\tV. gilva\tQuill\t1940
+        curator\tVespa nivea Oakes, 1890; Vulpina nivea Oakes, 1888\tVespa nivea Oakes, 1890; Vulpina nivea Oakes, 1888\tambiguous\tV. nivea\tOakes\t1912
+
+        """,
+      stderr: "same 0, changed 2, curator 1, unknown 0, bad 0\n",
+    }
+  })
+}

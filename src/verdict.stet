@@ -77,7 +77,14 @@ fn combine(readings: [NameId], years: Years?, timelines: Map<NameId, List<Period
     add_reading(timelines[reading], years, edit names, edit notes)
   }
 
-  if readings.size > 1 { notes.add(:ambiguous) }
+  if readings.size > 1 {
+    if come_to_one_name(readings, years, timelines, names) {
+      return Verdict { status: :changed, names, readings }
+    }
+
+    notes.add(:ambiguous)
+  }
+
   status: Status = if not notes.is_empty() {
     :curator
   } else if names.keys() == readings {
@@ -87,6 +94,27 @@ fn combine(readings: [NameId], years: Years?, timelines: Map<NameId, List<Period
   }
 
   Verdict { status, names, readings, notes }
+}
+
+// Whether there's nothing to choose between the readings. Some may be unlisted, so long as one
+// never is. Any other mark still needs a curator: a split may have been undone, or a reading
+// dropped.
+fn come_to_one_name(
+  readings: [NameId],
+  years: Years?,
+  timelines: Map<NameId, List<Period>>,
+  names: Set<NameId>,
+) -> Bool {
+  proved require every reading in readings { timelines.has(reading) }
+
+  names.size == 1
+    and readings.all(reading => timelines[reading].all(period => {
+      not is_allowed(period, years)
+        or period.names == names and period.doubts.all(doubt => doubt == :label_unlisted)
+    }))
+    and readings.any(reading => timelines[reading].all(period => {
+      not is_allowed(period, years) or not period.doubts.has(:label_unlisted)
+    }))
 }
 
 fn add_reading(periods: [Period], years: Years?, edit names: Set<NameId>, edit notes: Set<Note>) {
