@@ -54,19 +54,64 @@ spec fn all_give(periods: [Period], years: Years?, names: Set<NameId>) -> Bool {
   }
 }
 
+// The same, but a period may be marked as unlisted.
+spec fn all_lead_to(periods: [Period], years: Years?, names: Set<NameId>) -> Bool {
+  every period in periods {
+    if is_allowed(period, years) {
+      period.names == names and every doubt in period.doubts { doubt == :label_unlisted }
+    }
+  }
+}
+
+// Whether every reading leads to just these names, and at least one has no mark at all.
+spec fn agree_on(
+  readings: [NameId],
+  years: Years?,
+  timelines: Map<NameId, List<Period>>,
+  names: Set<NameId>,
+) -> Bool {
+  require every reading in readings { timelines.has(reading) }
+
+  (every reading in readings { all_lead_to(timelines[reading], years, names) })
+    and any reading in readings { all_give(timelines[reading], years, names) }
+}
+
 fn combine(readings: [NameId], years: Years?, timelines: Map<NameId, List<Period>>) -> Verdict {
   proved require every reading in readings { timelines.has(reading) }
 
-  // No answer or mark of any reading, in any year allowed, is lost.
+  // No answer or mark of any reading, in any year allowed, is lost, except that a label which is
+  // cleared doesn't tell of a reading that's unlisted.
   claim every reading in readings {
     tell_all(result.names, result.notes, timelines[reading], years)
+      or result.status == :changed and all_lead_to(timelines[reading], years, result.names)
   }
 
-  // A label is only cleared if there's nothing to choose between, and no mark.
-  claim if result.status != :curator {
-    readings.size <= 1
-      and every reading in readings { all_give(timelines[reading], years, result.names) }
+  // A label is only cleared if there's nothing to choose between, and one reading has no mark.
+  claim if result.status != :curator and not readings.is_empty() {
+    agree_on(readings, years, timelines, result.names)
   }
+
+  // One with several readings is cleared just when they agree on one name, and is never `same`.
+  claim if readings.size > 1 {
+    if result.names.size == 1 and agree_on(readings, years, timelines, result.names) {
+      result.status == :changed and result.notes.is_empty()
+    } else {
+      result.status == :curator and result.notes.has(:ambiguous)
+    }
+  }
+
+  // No split, merger or dropped species gets past a curator, however many readings there are.
+  claim every reading in readings {
+    every period in timelines[reading] {
+      every doubt in period.doubts {
+        if is_allowed(period, years) and doubt is :split(_) | :merger(_) | :no_name(_) {
+          result.status == :curator and result.notes.has(:mark(doubt))
+        }
+      }
+    }
+  }
+
+  claim result.readings == readings
 
   var names = Set<NameId>(), notes = Set<Note>()
   for done, reading in readings {
@@ -96,9 +141,8 @@ fn combine(readings: [NameId], years: Years?, timelines: Map<NameId, List<Period
   Verdict { status, names, readings, notes }
 }
 
-// Whether there's nothing to choose between the readings. Some may be unlisted, so long as one
-// never is. Any other mark still needs a curator: a split may have been undone, or a reading
-// dropped.
+// Whether there's nothing to choose between the readings. Some may be unlisted, but not all. Any
+// other mark needs a curator, as it tells of a split that was undone or a species that was dropped.
 fn come_to_one_name(
   readings: [NameId],
   years: Years?,
@@ -106,6 +150,7 @@ fn come_to_one_name(
   names: Set<NameId>,
 ) -> Bool {
   proved require every reading in readings { timelines.has(reading) }
+  claim result == (names.size == 1 and agree_on(readings, years, timelines, names))
 
   names.size == 1
     and readings.all(reading => timelines[reading].all(period => {
