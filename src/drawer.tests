@@ -10,6 +10,11 @@ fn resolved(index: Index, rows: [u8], wanted: Edition) -> Report {
 // Returns what's printed after the first row.
 fn body_of(report: Report) -> List<u8> { report.text.cut('\n').1 else panic("there's a header") }
 
+// Returns the four cells that go in front of one row.
+fn cells_of(index: Index, row: Str, wanted: Edition) -> List<Text> {
+  body_of(resolved(index, row, wanted)).utf8_lossy().split('\t').map(cell => copy cell)[..4]
+}
+
 // How a label's name and author are written, and its readings among the model's names.
 table Spelling | cells: Str      | readings: Str {
   homonym      | "a\t"           | "a a/Marsh"
@@ -98,6 +103,31 @@ test "each label gets what a trace of every year allowed gives, whatever else is
   }
 }
 
+// This doesn't use the rules for a label, or a trace.
+test "a label that's cleared has one accepted name, as has each of its readings when spelled out" (
+  lists: [Checklist; 3],
+  labels: [Drawn; 12],
+) {
+  file = index_of(lists)
+  index = index.open(file)
+  for wanted in 0..=index.newest {
+    accepted = model.those(n => model.is_accepted(lists[wanted], n)).map(n => {
+      plain_name(index, id_of(index, model.names[n]) else panic("it's listed"))
+    })
+
+    for label in labels {
+      cells = cells_of(index, label.row(), wanted)
+      if cells[0] is not "same" | "changed" { continue }
+      expect accepted.has(cells[1]) and cells[3] == ""
+      years = label.row().split('\t').get(2) else ""
+      for reading in cells[2].split_text("; ") {
+        alone = cells_of(index, "{reading.replace(" ", "\t")}\t{years}", wanted)
+        expect alone[1] == cells[1] and alone[3] is "" | "unlisted"
+      }
+    }
+  }
+}
+
 // This doesn't use the rules for a label.
 test "a row of any bytes comes out once, in order and unchanged, and as it would alone" (
   drawn: List<(Drawn, List<u8>)>,
@@ -126,8 +156,7 @@ test "lists are in byte order, and don't repeat two names that read alike" {
 fn homonym_cells(editions: Str, years: Str, wanted: Edition) -> Text {
   rows = editions.split('|').list()
   file = index_file(List.filled_by(rows.size, e => edition(1900 + e, rows[e])))
-  printed = body_of(resolved(index.open(file), "a\t\t{years}", wanted)).utf8_lossy()
-  printed.split('\t').list()[..4].join("|")
+  cells_of(index.open(file), "a\t\t{years}", wanted).join("|")
 }
 
 test "a split that was undone needs a curator, though the readings come to one name" {

@@ -90,3 +90,23 @@ awk -F '\t' '
   END {
     printf "same %d, changed %d, curator %d, unknown 0, bad 0\n", n["same"], n["changed"], n["curator"]
   }' out | diff - summary
+
+# In another second edition, every species moves to a genus with the same initial. Each of those
+# labels then has two readings, which come to one name.
+awk -F '\t' '
+  NR == 1 { print "edition 1901"; next }
+  $1 ~ / / {
+    moved = "Vv" $1 "\t(" $2 ")"
+    print moved "\n" $1 "\t" $2 "\tsynonym-of\t" moved
+  }' 1900.tsv > moved
+"$PROGRAM" pack 1900.tsv moved -o index
+
+timeout 120 "$PROGRAM" drawer index labels > out 2> summary
+echo "same 0, changed $((species / 2)), curator 0, unknown 0, bad 0" | diff - summary
+awk -F '\t' '
+  NR > 1 {
+    split($8, words, " ")
+    moved = "Vv" words[1] " " words[2] " (" words[3] " " words[4] ")"
+    both = $3 == $8 "; " moved || $3 == moved "; " $8
+    if ($1 != "changed" || $2 != moved || !both || $4 != "") { print "wrong: " $0; exit 1 }
+  }' out
