@@ -1,9 +1,5 @@
 # Notes
 
-## Open questions
-- Should a label with several readings and one name for its answer be cleared even if a trace is marked `split`, `merger` or `no name`? The ticket that clears such labels could be read so, but the only mark that it lets off by name is `unlisted`. So rules 2 and 10 are kept, and the row stays with a curator, with all its notes. That happens if a split was undone, or if one reading was dropped, so that the one name is only another reading's.
-- A label isn't cleared "if every one of its readings is `unlisted` in some year allowed". Must that be the same year for all of them? It's taken not to be. So a range stays with a curator if it begins before the new name was listed and ends after the old one was left out, though each of its years might be cleared alone.
-
 ## Rules that must always hold
 1. An edition comes back byte for byte as it was supplied.
 2. A species that was split gives every successor, and is marked for a curator.
