@@ -613,6 +613,13 @@ test "no table is printed if the header, file, index or edition can't be used" w
   })
 }
 
+test "a table whose lines end in CR alone is refused" with scenarios {
+  with_labels("name\tyear\tnumber\rVulpina rufa\t1902\tF1\r", () => {
+    expect run_command("drawer fen labels")
+      == refusal("labels has a CR inside its row of column names; end each line with LF or CRLF")
+  })
+}
+
 // The machine starts with a table of labels, and an index in which species move between two genera
 // that have the same initial.
 fn with_moves(labels: Str, scene: fn()) {
