@@ -26,6 +26,9 @@ pub type BadRow = too_many_cells | bad_year
 pub fn Years.has(self, year: Year) -> Bool { @first <= year <= @last }
 
 pub fn parse(text: [u8]) -> Sheet fails BadHeader {
+  // No label is taken for a column name because the line before it ends in CR alone.
+  claim if succeeds { not result.header.has('\r') }
+
   var rows = rows_of(text.strip_prefix(byte_order_mark) else text)
   if rows.is_empty() { fail :missing(:name) }
   header = rows.remove(0)

@@ -20,6 +20,26 @@ test "only the byte order mark, line endings and blank lines are left out" {
   expect sheet.rows.map(row => row.utf8_lossy()) == [" a \t", "# b\rc\r", "\u{C}", "\u{FEFF}d"]
 }
 
+table Ending | text: Str {
+  lf         | "\n"
+  crlf       | "\r\n"
+  cr         | "\r"
+  doubled    | "\r\r\n"
+}
+
+test "however its lines end, a table is refused or has no label among its column names" (
+  endings: [Ending; 3],
+) {
+  header = each("name\tyear", "name\tyear\tnumber", "year\tname\t")
+  text = "{header}{endings[0].text}a\t1902{endings[1].text}b\t1912{endings[2].text}"
+  sheet = parse(text) catch _ {
+    expect endings[0] is :cr | :doubled
+    return
+  }
+
+  expect sheet.header == header.bytes and sheet.rows[0].starts_with("a\t1902")
+}
+
 test "a short row's missing cells are empty, and a long row is bad" {
   columns = parse("name\tauthor\tyear").columns
   expect columns.label_in(" a ") == Label { name: " a ", author: "", years: none }
