@@ -22,7 +22,7 @@
 - `list` and `--to` take the exact year of an edition. A label's year may be any from 1 to 9999.
 - If a trace starts in an edition that's later than the label, that edition's `partly` rows count.
 - Moving a species to another group, with no change of name, isn't a step. An answer shows its groups in the edition that was asked for.
-- A drawer's table needn't be UTF-8, and has no comments or quoting. A CR at the very end counts as a line ending. Spaces around a column's name are ignored, and a cell past the last column is one too many even if it's empty.
+- A drawer's table needn't be UTF-8, and has no comments or quoting. A CR at the very end counts as a line ending, and one inside a label's row is part of its cell. One inside the row of column names is refused before any fault of the columns. Spaces around a column's name are ignored, and a cell past the last column is one too many even if it's empty.
 - Only an empty author cell is "no author" to `trace`. One with just spaces or punctuation fits any author, but the name's case is then ignored too.
 - An author's words must match in order. An author that's only a year has a word, so `1850` doesn't fit `Holt, 1850`.
 - A drawer's years are plain digits, and may have zeros in front. A sign, or a space inside a range, makes a `bad year`.

@@ -163,6 +163,9 @@ fn print_drawer(index_file: cli.File, file: cli.File, options: Drawer) -> u8 {
   text = io.read(file.path())
   labels = sheet.parse(text) catch e {
     fail match e {
+      :inner_cr => Refusal {
+        message: "{file.text()} has a CR inside its row of column names; end each line with LF or CRLF",
+      }
       :missing(heading) => Refusal { message: "{file.text()} has no {heading.name} column" }
       :repeated(heading) => Refusal {
         message: "{file.text()} has more than one {heading.name} column",

@@ -13,7 +13,7 @@ pub data Columns { count: Size, name: Int, author: Int?, year: Int }
 
 pub type Heading = name | author | year
 
-pub type BadHeader = missing(Heading) | repeated(Heading)
+pub type BadHeader = inner_cr | missing(Heading) | repeated(Heading)
 
 // Both ends are included.
 pub data Years { first: Year, last: Year }
@@ -32,6 +32,7 @@ pub fn parse(text: [u8]) -> Sheet fails BadHeader {
   var rows = rows_of(text.strip_prefix(byte_order_mark) else text)
   if rows.is_empty() { fail :missing(:name) }
   header = rows.remove(0)
+  if header.has('\r') { fail :inner_cr }
   Sheet { header, columns: columns_of(header), rows }
 }
 

@@ -12,6 +12,11 @@ test "a header that lacks a column, or repeats one, is refused" {
   expect parse("author\tname\tyear\tauthor") fails :repeated(:author)
 }
 
+test "a CR inside the header comes before any complaint about its columns" {
+  expect parse(each("name\tyear\ra\t1902\r", "\rname", "name\tname\t\rx")) fails :inner_cr
+  expect parse("name\tyear\r").header == "name\tyear".bytes
+}
+
 test "only the byte order mark, line endings and blank lines are left out" {
   sheet = parse(
     "\u{FEFF}\r\nname\tyear\r\n a \t\r\n \t \r\n\n# b\rc\r\r\n\u{C}\n\u{FEFF}d{each("", "\r", "\n")}"
