@@ -54,6 +54,28 @@ test "a pack that's refused says where, and leaves the old index" with scenarios
   })
 }
 
+test "an edition is refused if an unseen character would hide one row of a split" with scenarios {
+  split = """
+    Vulpina rufa\tMarsh, 1871\tsynonym-of\tVulpina alba\tHolt, 1850
+    Vulpina rufa\tMarsh, 1871\tsynonym-of\tVulpina nivea\tOakes, 1888
+    Vulpina alba\tHolt, 1850
+    Vulpina nivea\tOakes, 1888
+
+    """
+  (unseen, message) = each(
+    ("\u{FEFF}", "the row has a byte order mark, which may only begin the file"),
+    (
+      "# V. rufa is two species.\r",
+      "the comment has a CR inside it; end each line with LF or CRLF",
+    ),
+  )
+  with_tool(() => {
+    write_file("first", "\u{FEFF}edition 1900\r\n# As saved.\r\nVulpina rufa\tMarsh, 1871\r\n")
+    write_file("export", "edition 1910\n{unseen}{split}")
+    expect run_command("pack first export -o index") == refusal("export:2: {message}")
+  })
+}
+
 test "a pack never replaces an edition" with scenarios {
   with_tool(() => {
     expect run_command("pack -o 1900 {each("1900", "1930")}")
