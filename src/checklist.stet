@@ -63,8 +63,9 @@ pub fn Mistake.at(text: [u8], offset: Size, problem: Problem) -> Mistake {
   Mistake { line_number: text.first_items(offset).count(c => c == '\n') + 1, problem }
 }
 
+// A comment can't go on past a CR, since what follows one looks like a row of its own.
 spec fn is_skipped(line: [u8]) -> Bool {
-  line.first() == '#' or every c in line { c.is_space() }
+  line.first() == '#' and not line[..line.size - 1].has('\r') or every c in line { c.is_space() }
 }
 
 // Returns the first line from `from` on that isn't blank or a comment.

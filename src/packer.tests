@@ -46,3 +46,38 @@ test "a repeated row is refused when the edition before had it too" {
     problem: :repeated_row,
   }
 }
+
+table Unseen | text: Str {
+  mark       | "\u{FEFF}"
+  cr         | "\r"
+}
+
+// The edition is put together from these, so each place is before a line or inside one.
+const pieces: List<Text> = [
+  "# one",
+  "\n",
+  "edition 1910",
+  "\n",
+  "a",
+  "\tHolt",
+  "\n",
+  "# two",
+  "\n",
+  "x\tHo",
+  "lt\tsynonym-of\ta\tHolt",
+  "\n",
+]
+
+type Place = Int where 0 <= it < 12
+
+test "an edition with unseen characters is refused, or has just the names and rows that it shows" (
+  slips: [(Place, Unseen); 2],
+) {
+  var spoiled = copy pieces
+  for (at, unseen) in slips[..each(1, 2)] {
+    spoiled[at] = unseen.text + if pieces[at] == "\n" and unseen == :cr { "" } else { pieces[at] }
+  }
+
+  packer = packed([edition(1900, "a; x synonym-of a"), spoiled.join("")]) catch _ { return }
+  expect packer.catalog.names.size == 2 and packer.editions[1].row_count == 2
+}
