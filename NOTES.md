@@ -17,7 +17,7 @@
 ## Other rules
 - Except where `drawer` reads a label, names and authors are compared byte for byte, so case, accents and parentheses all count. Only an ASCII space is a space: a no-break space is taken as part of a word. Every name needs an author, even if that's `Anon.`.
 - A name's first word is its genus word, or the name of a higher group. All the rest is its species word, so a subspecies is a name of its own.
-- `pack` refuses the first bad row that it finds, with its file and line. A row is bad if it's repeated, isn't UTF-8, has a control character or a stray space, links a name to itself, gives a name a second parent, makes an accepted name a synonym, or puts a group inside itself.
+- `pack` refuses the first bad row that it finds, with its file and line. A row is bad if it's repeated, isn't UTF-8, has a control character, a byte order mark or a stray space, links a name to itself, gives a name a second parent, makes an accepted name a synonym, or puts a group inside itself. A comment with a CR inside it counts as a bad row, even above the heading. A comment may have a byte order mark, and a blank line any number of CRs.
 - `pack` replaces only an index or an empty file. To add an edition, pack them all again.
 - `list` and `--to` take the exact year of an edition. A label's year may be any from 1 to 9999.
 - If a trace starts in an edition that's later than the label, that edition's `partly` rows count.

@@ -39,6 +39,8 @@ pub data Line { start: Size, end: Size } where start <= end
 pub table Problem   | message: Str {
   no_heading        | "expected a heading such as `edition 1905`, with a year from 1 to 9999"
   not_text          | "the row isn't UTF-8, or has a control character"
+  inner_mark        | "the row has a byte order mark, which may only begin the file"
+  cr_in_comment     | "the comment has a CR inside it; end each line with LF or CRLF"
   wrong_columns     | "expected 2 or 5 columns, with tabs between them"
   empty_column      | "a name or an author is empty"
   stray_space       | "a name or an author has a space at one end, or two together"
@@ -68,7 +70,8 @@ spec fn is_skipped(line: [u8]) -> Bool {
   line.first() == '#' and not line[..line.size - 1].has('\r') or every c in line { c.is_space() }
 }
 
-// Returns the first line from `from` on that isn't blank or a comment.
+// Returns the first line from `from` on that isn't blank or a comment. A comment with a CR inside
+// it is returned too, to be refused in its turn.
 pub fn next_line(text: [u8], from: Size) -> Line? {
   claim if result is some(line) { from <= line.start < line.end <= text.size }
 
@@ -88,9 +91,9 @@ pub fn next_line(text: [u8], from: Size) -> Line? {
   while start < text.size {
     stop = start + text[start..].find_or_end('\n')
     end = if stop > start and text[stop - 1] == '\r' { stop - 1 } else { stop }
-    if end > start and text[start] != '#' and not text[start..end].all(c => c.is_space()) {
-      return Line { start, end }
-    }
+    line = text[start..end]
+    is_comment = line.first() == '#' and not line.has('\r')
+    if not is_comment and not line.all(c => c.is_space()) { return Line { start, end } }
 
     start = stop + 1
   }
@@ -102,6 +105,7 @@ pub fn next_line(text: [u8], from: Size) -> Line? {
 pub fn read_heading(text: [u8]) -> (Year, Line) {
   from = if text.starts_with(byte_order_mark) { byte_order_mark.size } else { 0 }
   line = next_line(text, from) else fail Mistake.at(text, 0, :no_heading)
+  if text[line.start] == '#' { fail Mistake.at(text, line.start, :cr_in_comment) }
   year =
     parse_heading(text[line.start..line.end]) else fail Mistake.at(text, line.start, :no_heading)
   (year, line)
@@ -117,7 +121,7 @@ pub fn parse_row(line: [u8]) -> Row fails Problem {
   claim if succeeds { result.text() == line }
   claim if succeeds and result.kind == :top { result.target == result.name }
 
-  if not is_printable(line) { fail :not_text }
+  check_characters(line)
   (words, some(after_words)) = line.cut('\t') else fail :wrong_columns
   (author, after_author) = after_words.cut('\t')
   name = parse_name(words, author)
@@ -130,14 +134,14 @@ pub fn parse_row(line: [u8]) -> Row fails Problem {
   Row { name, kind, target: parse_name(target_words, target_author) }
 }
 
-fn is_printable(line: [u8]) -> Bool {
-  if line.skip(0, plain_ascii) == line.size { return true }
-  text = line.utf8() else return false
+fn check_characters(line: [u8]) fails Problem {
+  if line.skip(0, plain_ascii) == line.size { return }
+  if line.first() == '#' and line.has('\r') { fail :cr_in_comment }
+  text = line.utf8() else fail :not_text
   for c in text.chars {
-    if c != '\t' and c.is_unsafe_to_print() { return false }
+    if c != '\t' and c.is_unsafe_to_print() { fail :not_text }
+    if c == '\u{FEFF}' { fail :inner_mark }
   }
-
-  true
 }
 
 fn parse_kind(word: [u8]) -> Kind? {

@@ -2,10 +2,12 @@ import ./checklist { Problem }
 import ./samples { edition, packed }
 
 // Returns the line and the problem that an edition is refused for.
-fn refusal(rows: Str) -> (Int, Problem)? {
-  _ = packed([edition(1900, rows)]) catch e { return (e.line_number, e.problem) }
+fn refusal_of(text: Str) -> (Int, Problem)? {
+  _ = packed([text]) catch e { return (e.line_number, e.problem) }
   none
 }
+
+fn refusal(rows: Str) -> (Int, Problem)? { refusal_of(edition(1900, rows)) }
 
 test "rows may come in any order, and an edition may be empty" {
   expect refusal("c synonym-of b; a partly b; c synonym-of a; a in G; b in G; G") is none
@@ -45,6 +47,18 @@ test "a repeated row is refused when the edition before had it too" {
     line_number: 4,
     problem: :repeated_row,
   }
+}
+
+test "a comment with a CR inside it is refused wherever it is, in its turn among bad rows" {
+  comment = each("# a\rb\n", "#\r\r\n", "# a\r \n")
+  (text, line_number) = each(
+    ("{comment}edition 1900\n", 1),
+    ("edition 1900\n{comment}bad row\n", 2),
+    ("edition 1900\na\tHolt\n{comment.trim_suffix("\n")}", 3),
+  )
+  expect refusal_of(text) == (line_number, :cr_in_comment)
+  expect refusal_of("edition 1900\nbad row\n{comment}") == (2, :wrong_columns)
+  expect refusal_of("\u{FEFF}# a\r\nedition 1900\n\r\r\n#\u{FEFF}\n# b\r") is none
 }
 
 table Unseen | text: Str {
