@@ -800,3 +800,192 @@ test "readings may come to one name going back" with scenarios {
     }
   })
 }
+
+// The edition of 1910 divides five names, and later ones accept all but one of them again.
+const divided_editions: List<Text> = [
+  """
+    edition 1900
+    Vulpina alba\tHolt, 1850
+    Vulpina nivea\tOakes, 1888
+    Vulpina rufa\tMarsh, 1871
+    Canella major\tHolt, 1852
+    Canella media\tMarsh, 1871
+    Canella minor\tQuill, 1899
+    Vespa dubia\tOakes, 1890
+    Vespa fusca\tHolt, 1852
+    Vespa gilva\tQuill, 1899
+    Lutra tota\tHolt, 1850
+    Mus vetus\tHolt, 1850
+
+    """,
+  """
+    edition 1910
+    Vulpina alba\tHolt, 1850
+    Vulpina nivea\tOakes, 1888
+    Vulpina rufa\tMarsh, 1871\tsynonym-of\tVulpina alba\tHolt, 1850
+    Vulpina rufa\tMarsh, 1871\tsynonym-of\tVulpina nivea\tOakes, 1888
+    Canella major\tHolt, 1852
+    Canella minor\tQuill, 1899
+    Canella media\tMarsh, 1871\tsynonym-of\tCanella major\tHolt, 1852
+    Canella media\tMarsh, 1871\tsynonym-of\tCanella minor\tQuill, 1899
+    Vespa fusca\tHolt, 1852
+    Vespa gilva\tQuill, 1899
+    Vespa dubia\tOakes, 1890\tsynonym-of\tVespa fusca\tHolt, 1852
+    Vespa dubia\tOakes, 1890\tsynonym-of\tVespa gilva\tQuill, 1899
+    Lutra prima\tAdair, 1908
+    Lutra secunda\tAdair, 1908
+    Lutra tota\tHolt, 1850\tsynonym-of\tLutra prima\tAdair, 1908
+    Lutra tota\tHolt, 1850\tsynonym-of\tLutra secunda\tAdair, 1908
+    Mus ater\tAdair, 1908
+    Mus niger\tAdair, 1908
+    Mus vetus\tHolt, 1850\tsynonym-of\tMus ater\tAdair, 1908
+    Mus vetus\tHolt, 1850\tsynonym-of\tMus niger\tAdair, 1908
+
+    """,
+  """
+    edition 1920
+    Vulpina alba\tHolt, 1850
+    Vulpina nivea\tOakes, 1888
+    Vulpina rufa\tMarsh, 1871
+    Canella major\tHolt, 1852
+    Canella minor\tQuill, 1899
+    Canella media\tMarsh, 1871\tsynonym-of\tCanella major\tHolt, 1852
+    Canella media\tMarsh, 1871\tsynonym-of\tCanella minor\tQuill, 1899
+    Vespa fusca\tHolt, 1852
+    Vespa gilva\tQuill, 1899
+    Lutra tota\tHolt, 1850
+    Lutra prima\tAdair, 1908\tsynonym-of\tLutra tota\tHolt, 1850
+    Lutra secunda\tAdair, 1908\tsynonym-of\tLutra tota\tHolt, 1850
+    Mus niger\tAdair, 1908
+    Mus novus\tIbsen, 1919
+    Mus vetus\tHolt, 1850
+    Mus vetus\tHolt, 1850\tpartly\tMus novus\tIbsen, 1919
+
+    """,
+  """
+    edition 1930
+    Vulpina alba\tHolt, 1850
+    Vulpina nivea\tOakes, 1888
+    Vulpina rufa\tMarsh, 1871
+    Canella major\tHolt, 1852
+    Canella minor\tQuill, 1899
+    Canella media\tMarsh, 1871\tsynonym-of\tCanella major\tHolt, 1852
+    Canella media\tMarsh, 1871\tsynonym-of\tCanella minor\tQuill, 1899
+    Vespa dubia\tOakes, 1890
+    Vespa fusca\tHolt, 1852
+    Vespa gilva\tQuill, 1899
+    Lutra tota\tHolt, 1850
+    Lutra prima\tAdair, 1908\tsynonym-of\tLutra tota\tHolt, 1850
+    Lutra secunda\tAdair, 1908\tsynonym-of\tLutra tota\tHolt, 1850
+    Mus niger\tAdair, 1908
+    Mus novus\tIbsen, 1919
+    Mus vetus\tHolt, 1850
+
+    """,
+]
+
+fn with_divisions(labels: Str, scene: fn()) {
+  scenarios.run(main, autostart: false, () => {
+    for number, text in divided_editions { write_file("{number}", text) }
+    write_file("labels", labels)
+    expect run_command("pack 0 1 2 3 -o divided") == CommandResult {}
+    scene()
+  })
+}
+
+test "a divided name that's accepted again is a split of each species that had it" with scenarios {
+  with_divisions("", () => {
+    expect run_command("trace divided 'Vulpina alba' 1912") == CommandResult {
+      exit_code: 3,
+      stdout: """
+        Vulpina alba Holt, 1850, on a label of 1912
+          1910  Vulpina alba Holt, 1850 is accepted
+          1920  Vulpina alba Holt, 1850 is split into Vulpina alba Holt, 1850; Vulpina rufa Marsh, 1871
+        In the 1930 edition:
+          Vulpina alba Holt, 1850
+          Vulpina rufa Marsh, 1871
+        CURATOR: the species is split in the 1920 edition
+
+        """,
+    }
+  })
+}
+
+test "a drawer finds a divided name that's accepted again, with its parts or after a gap"
+    with scenarios {
+  labels = """
+    name\tyear
+    Vulpina alba\t1912
+    Vulpina nivea\t1912
+    Vulpina alba\t1922
+    Canella major\t1912
+    Vespa gilva\t1912
+    Vespa gilva\t1922
+    Lutra prima\t1912
+    Mus niger\t1912
+
+    """
+  with_divisions(labels, () => {
+    expect run_command("drawer divided labels") == CommandResult {
+      exit_code: 3,
+      stdout: """
+        status\tanswer\tread as\tnotes\tname\tyear
+        curator\tVulpina alba Holt, 1850; Vulpina rufa Marsh, 1871\tVulpina alba Holt, 1850\tsplit 1920\tVulpina alba\t1912
+        curator\tVulpina nivea Oakes, 1888; Vulpina rufa Marsh, 1871\tVulpina nivea Oakes, 1888\tsplit 1920\tVulpina nivea\t1912
+        same\tVulpina alba Holt, 1850\tVulpina alba Holt, 1850\t\tVulpina alba\t1922
+        same\tCanella major Holt, 1852\tCanella major Holt, 1852\t\tCanella major\t1912
+        curator\tVespa dubia Oakes, 1890; Vespa gilva Quill, 1899\tVespa gilva Quill, 1899\tsplit 1930\tVespa gilva\t1912
+        same\tVespa gilva Quill, 1899\tVespa gilva Quill, 1899\t\tVespa gilva\t1922
+        changed\tLutra tota Holt, 1850\tLutra prima Adair, 1908\t\tLutra prima\t1912
+        curator\tMus niger Adair, 1908; Mus novus Ibsen, 1919; Mus vetus Holt, 1850\tMus niger Adair, 1908\tsplit 1920\tMus niger\t1912
+
+        """,
+      stderr: "same 3, changed 1, curator 4, unknown 0, bad 0\n",
+    }
+  })
+}
+
+test "going back, a name and its parts lead to each species that it was divided among"
+    with scenarios {
+  labels = """
+    name\tyear
+    Mus novus\t1922
+    Vulpina rufa\t1922
+    Vulpina alba\t1922
+
+    """
+  with_divisions(labels, () => {
+    expect run_command("drawer divided labels --to 1910") == CommandResult {
+      exit_code: 3,
+      stdout: """
+        status\tanswer\tread as\tnotes\tname\tyear
+        curator\tMus ater Adair, 1908; Mus niger Adair, 1908\tMus novus Ibsen, 1919\tmerger 1910\tMus novus\t1922
+        curator\tVulpina alba Holt, 1850; Vulpina nivea Oakes, 1888\tVulpina rufa Marsh, 1871\tmerger 1910\tVulpina rufa\t1922
+        same\tVulpina alba Holt, 1850\tVulpina alba Holt, 1850\t\tVulpina alba\t1922
+
+        """,
+      stderr: "same 1, changed 0, curator 2, unknown 0, bad 0\n",
+    }
+  })
+}
+
+test "a species that's dropped doesn't carry on by a divided name" with scenarios {
+  labels = """
+    name\tyear
+    Mus ater\t1912
+    Vespa gilva\t1912
+
+    """
+  with_divisions(labels, () => {
+    expect run_command("drawer divided labels --to 1920") == CommandResult {
+      exit_code: 3,
+      stdout: """
+        status\tanswer\tread as\tnotes\tname\tyear
+        curator\t\tMus ater Adair, 1908\tno name 1920\tMus ater\t1912
+        same\tVespa gilva Quill, 1899\tVespa gilva Quill, 1899\t\tVespa gilva\t1912
+
+        """,
+      stderr: "same 1, changed 0, curator 1, unknown 0, bad 0\n",
+    }
+  })
+}
