@@ -73,6 +73,11 @@ spec fn shares_name(index: Index, earlier: NameId, later: NameId, revision: Revi
   }
 }
 
+// Whether the later edition accepts a name that the species had, alone or with others.
+spec fn is_revived(index: Index, species: NameId, name: NameId, revision: Revision) -> Bool {
+  has_name(index, species, name, revision.earlier) and is_accepted(index, name, revision.later)
+}
+
 pub spec fn has_every_part(index: Index, species: Set<NameId>, edition: Edition) -> Bool {
   every whole in species {
     every part: NameId {
@@ -128,6 +133,13 @@ pub fn successors(index: Index, species: NameId, revision: Revision) -> Set<Name
   claim if succeeds {
     has_every_part(index, result, revision.later) and every later: NameId {
       if shares_name(index, species, later, revision) { result.has(later) }
+    }
+  }
+
+  // Unless the species is dropped, none of its names is accepted without being a successor.
+  claim if succeeds and not result.is_empty() {
+    every name: NameId {
+      if is_revived(index, species, name, revision) { result.has(name) }
     }
   }
 

@@ -176,6 +176,28 @@ test "two species that a name joins are found from each other, whoever leaves it
   }
 }
 
+// This doesn't use the rules for a trace either, or ask how many species had the synonym.
+test "a synonym that's next listed as accepted is found from each species that had it, and back" (
+  lists: [Checklist; 4],
+) {
+  file = index_of(lists)
+  packed = index.open(file)
+  for name in 0..names.size {
+    for later in 1..lists.size {
+      if not is_accepted(lists[later], name) { continue }
+      earlier =
+        lists[..later].find_last_where(list => species_for(list, name).size > 0) else continue
+      for was in species_for(lists[earlier], name) {
+        is_dropped = trace_of(packed, was, earlier, later)?.names.is_empty() == true
+        for now in species_and_parts(lists[later], name) {
+          expect is_dropped or is_found(packed, was, earlier, now, later)
+          expect is_found(packed, now, later, was, earlier)
+        }
+      }
+    }
+  }
+}
+
 fn is_found(packed: Index, label: Int, from: Int, answer: Int, to: Int) -> Bool {
   traced = trace_of(packed, label, from, to) else panic("an accepted name is listed")
   traced.names.any(found => short_form(packed, found) == names[answer])
