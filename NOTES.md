@@ -2,7 +2,7 @@
 
 ## Rules that must always hold
 1. An edition comes back byte for byte as it was supplied.
-2. A species that was split gives every successor, and is marked for a curator.
+2. A species that was split gives every successor, and is marked for a curator, also when a successor is a divided name that's accepted again.
 3. An answer that isn't marked for a curator is exactly one name, which the edition asked for accepts.
 4. The same name from two authors is never taken for one name.
 5. Each word, name and link is stored once, and a link that doesn't change takes no more entries.
@@ -13,6 +13,7 @@
 10. A label is `same` or `changed` only if `trace` gives all its readings the same one answer for every year allowed, with no mark but `unlisted`, and gives at least one of them no mark in any of those years.
 11. A label that's cleared has exactly one name for its answer, which the edition asked for accepts.
 12. A label with one reading, which `trace` gives the same one answer, unmarked, for every year allowed, is always cleared: it's `same` if that's the reading, and otherwise `changed`. One that's cleared with several readings is always `changed`.
+13. A divided name's ties never clear a label that would go to a curator without them.
 
 ## Other rules
 - Except where `drawer` reads a label, names and authors are compared byte for byte, so case, accents and parentheses all count. Only an ASCII space is a space: a no-break space is taken as part of a word. Every name needs an author, even if that's `Anon.`.
@@ -21,6 +22,8 @@
 - `pack` replaces only an index or an empty file. To add an edition, pack them all again.
 - `list` and `--to` take the exact year of an edition. A label's year may be any from 1 to 9999.
 - If a trace starts in an edition that's later than the label, that edition's `partly` rows count.
+- A divided name isn't a species' only tie if a label of that species, from the edition that last listed the name, has an answer anyway in the edition that accepts it. So the tie counts for a species that's dropped and has come back by then, or that carries on by a left-out synonym. It doesn't count just because another species in the same trace carries on.
+- A divided name's ties count in a step's words. If one of its species becomes its synonym, that "is merged into" it, even if the others are dropped. They play no part in which species a left-out name stays with.
 - Moving a species to another group, with no change of name, isn't a step. An answer shows its groups in the edition that was asked for.
 - A drawer's table needn't be UTF-8, and has no comments or quoting. A CR at the very end counts as a line ending, and one inside a label's row is part of its cell. One inside the row of column names is refused before any fault of the columns. Spaces around a column's name are ignored, and a cell past the last column is one too many even if it's empty.
 - Only an empty author cell is "no author" to `trace`. One with just spaces or punctuation fits any author, but the name's case is then ignored too.

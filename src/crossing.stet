@@ -21,17 +21,18 @@ pub type Change =
   | split_from
   | merged_from
   | not_yet_listed
-  | not_yet_accepted
   // a name from earlier in the trace leads somewhere new
   | relisted
   // a species has a name that's left out of the next edition
   | tied
   // going forward, a species has a name that was already left out when the trace reached it
   | still_tied
+  // going forward, a species shares a name with others, and its next listing accepts it
+  | jointly_tied
 
-// On reaching `edition`, `name` gave way to `names`, or if it's `tied`, had that name there. If
-// it's `still_tied`, `edition` is the last that listed that name, perhaps under a forerunner of
-// `name`.
+// On reaching `edition`, `name` gave way to `names`, or if it's `tied` or `jointly_tied`, had that
+// name there. If it's `still_tied`, `edition` is the last that listed that name, perhaps under a
+// forerunner of `name`.
 pub data Step { edition: Edition, name: NameId, change: Change, names: List<NameId> }
 
 // Whether the step's word and its names say what the index does.
@@ -48,10 +49,7 @@ pub spec fn Step.is_true(self, index: Index) -> Bool {
     :renamed_from => @lists_neighbors(index, :back) and @is_one_other(index, :back, false)
     :split_from => @lists_neighbors(index, :back) and @is_one_other(index, :back, true)
     :merged_from => @lists_neighbors(index, :back) and @names.size > 1
-    :not_yet_listed =>
-      @lists_neighbors(index, :back) and @names.is_empty() and @has_rows(index, false)
-    :not_yet_accepted =>
-      @lists_neighbors(index, :back) and @names.is_empty() and @has_rows(index, true)
+    :not_yet_listed => @lists_neighbors(index, :back) and @names.is_empty() and @has_no_row(index)
     :relisted => any direction: Direction {
       listed_as(index, @name, @edition, direction) returns found and @names == found.keys()
     }
@@ -59,6 +57,7 @@ pub spec fn Step.is_true(self, index: Index) -> Bool {
       ties_of(index, @name, @edition, direction) returns ties and ties.has(only)
     }
     :still_tied => @names is [only] and lineage.has_one_meaning(index, only, @edition)
+    :jointly_tied => @names is [only] and lineage.stands_for(index, only, @name, @edition)
   }
 }
 
@@ -68,8 +67,8 @@ spec fn Step.lists_meanings(self, index: Index) -> Bool {
   }
 }
 
-spec fn Step.has_rows(self, index: Index, is_listed: Bool) -> Bool {
-  index.links_from(@name, @edition) returns links and links.is_empty() != is_listed
+spec fn Step.has_no_row(self, index: Index) -> Bool {
+  index.links_from(@name, @edition) returns links and links.is_empty()
 }
 
 spec fn Step.lists_neighbors(self, index: Index, direction: Direction) -> Bool {
@@ -166,8 +165,10 @@ pub fn step_for(index: Index, name: NameId, revision: Revision, direction: Direc
   if names == [name] { return none }
   is_shared = names is [only] and neighbors(index, only, revision, direction.opposite()).size > 1
   edition = direction.end_of(revision)
-  is_listed = lineage.is_listed(index, name, edition)
-  Step { edition, name, change: change_of(direction, names.size, is_shared, is_listed), names }
+
+  // A species' own name leads to whatever the other edition lists it as.
+  if names.is_empty() and lineage.is_listed(index, name, edition) { fail Damaged {} }
+  Step { edition, name, change: change_of(direction, names.size, is_shared), names }
 }
 
 // Returns the species that a name stands for in the edition, and going forward, their parts too.
@@ -202,25 +203,30 @@ pub fn ties_of(
   }
 }
 
-// Returns the species in this edition that such a name leads to. It leads back to none if the
-// edition divides it.
-pub fn tied_by(index: Index, name: NameId, edition: Edition, direction: Direction) -> Set<NameId>
-    fails Damaged {
-  species = listed_as(index, name, edition, direction)
-  if direction == :back and species.size > 1 { Set() } else { species }
+// Returns the species in this edition that such a name leads to, from the last that listed it.
+pub fn tied_by(
+  index: Index,
+  name: NameId,
+  last_listed: Edition,
+  edition: Edition,
+  direction: Direction,
+) -> Set<NameId> fails Damaged {
+  match direction {
+    :forward => listed_as(index, name, edition, direction)
+    :back =>
+      Set.of(lineage.givers_of(index, name, Revision { earlier: edition, later: last_listed }))
+  }
 }
 
 // `count` is how many names a species gives way to. `is_shared` is whether another species gives
-// way to the same one. `is_listed` is whether the edition that's reached has the species' own name,
-// which with no predecessor can only be as a synonym of several.
-table change_of(direction: Direction, count: Size, is_shared: Bool, is_listed: Bool) -> Change {
-  :forward | 0 | _     | _     => :dropped
-  :forward | 1 | false | _     => :renamed
-  :forward | 1 | true  | _     => :merged
-  :forward | _ | _     | _     => :split
-  :back    | 0 | _     | false => :not_yet_listed
-  :back    | 0 | _     | true  => :not_yet_accepted
-  :back    | 1 | false | _     => :renamed_from
-  :back    | 1 | true  | _     => :split_from
-  :back    | _ | _     | _     => :merged_from
+// way to the same one.
+table change_of(direction: Direction, count: Size, is_shared: Bool) -> Change {
+  :forward | 0 | _     => :dropped
+  :forward | 1 | false => :renamed
+  :forward | 1 | true  => :merged
+  :forward | _ | _     => :split
+  :back    | 0 | _     => :not_yet_listed
+  :back    | 1 | false => :renamed_from
+  :back    | 1 | true  => :split_from
+  :back    | _ | _     => :merged_from
 }

@@ -2,8 +2,9 @@
 // read.
 //
 // A species carries on wherever one of its names does: the accepted name, or a synonym that belongs
-// to it alone. So a synonym that's accepted again, or moved, takes part of the species with it. It
-// also carries on along each of the later edition's `partly` links.
+// to it alone. So a synonym that's accepted again, or moved, takes part of the species with it. So
+// does a synonym that it shares with others, if that's accepted again and the species isn't
+// dropped. It also carries on along each of the later edition's `partly` links.
 must not panic
 
 import ./column { Damaged }
@@ -11,7 +12,7 @@ import ./index { Index }
 import ./links { Link, NameId }
 import ./span { Edition }
 
-// Two editions, of which one follows the other.
+// Two editions, of which one is later than the other.
 pub data Revision { earlier: Edition, later: Edition }
 
 // The claims here and in trace.stet take an edition's links to be those that the index looks up.
@@ -127,6 +128,12 @@ pub fn is_listed(index: Index, name: NameId, edition: Edition) -> Bool fails Dam
   not index.links_from(name, edition).is_empty()
 }
 
+pub fn accepts(index: Index, name: NameId, edition: Edition) -> Bool fails Damaged {
+  claim if succeeds { result == is_accepted(index, name, edition) }
+
+  index.links_from(name, edition).any(link => link.kind is :top | :parent)
+}
+
 // Returns the later edition's species that one of the earlier edition's has become.
 pub fn successors(index: Index, species: NameId, revision: Revision) -> Set<NameId> fails Damaged {
   // No successor is left out.
@@ -147,29 +154,48 @@ pub fn successors(index: Index, species: NameId, revision: Revision) -> Set<Name
   claim if succeeds {
     every at in 0..result.size {
       shares_name(index, species, result.key_at(at), revision)
+        or is_revived(index, species, result.key_at(at), revision)
         or is_part_of_earlier(index, result, at, revision.later)
     }
   }
 
-  claim if succeeds { are_accepted(index, result, revision.later) }
-
-  var found = Set<NameId>()
-  names = names_given(index, species, revision.earlier)
-  for done, name in names {
-    invariant every later in found { shares_name(index, species, later, revision) }
-    invariant every each in names[..done] { has_meanings(index, found, each, revision.later) }
-
-    found.extend(accepted_for(index, name, revision.later))
+  // A name that the species shared with others is never its only tie.
+  claim if succeeds and not result.is_empty() {
+    any later in result { shares_name(index, species, later, revision) }
   }
 
+  claim if succeeds { are_accepted(index, result, revision.later) }
+
+  var found = Set<NameId>(), revived = List<NameId>()
+  names = names_of(index, species, revision.earlier)
+  for done, name in names {
+    invariant every later in found { shares_name(index, species, later, revision) }
+    invariant every each in revived { is_revived(index, species, each, revision) }
+    invariant every each in names[..done] {
+      if has_one_meaning(index, each, revision.earlier) {
+        has_meanings(index, found, each, revision.later)
+      } else {
+        revived.has(each) or not is_accepted(index, each, revision.later)
+      }
+    }
+
+    if accepted_for(index, name, revision.earlier).size == 1 {
+      found.extend(accepted_for(index, name, revision.later))
+    } else if accepts(index, name, revision.later) {
+      revived.push(name)
+    }
+  }
+
+  if found.is_empty() { return found }
+  found.extend(revived)
   with_parts(index, found, revision.later)
 }
 
-// The inverse of `successors`.
+// The inverse of `successors`, except that a divided name leads back even to a species that's
+// dropped. Otherwise a specimen that may have been that species could be cleared as the other.
 pub fn predecessors(index: Index, species: NameId, revision: Revision) -> Set<NameId>
     fails Damaged {
-  // They're just the species that had to themselves a name of this one, or of one that it's part
-  // of.
+  // They're just the species that gave a name to this one, or to one that it's part of.
   claim if succeeds {
     wholes_of(index, species, revision.later) returns its_wholes and every earlier: NameId {
       result.has(earlier) == any whole in its_wholes { took_name(index, whole, earlier, revision) }
@@ -182,24 +208,37 @@ pub fn predecessors(index: Index, species: NameId, revision: Revision) -> Set<Na
   names = names_taken(index, species, revision.later)
   for at, name in names {
     invariant every earlier: NameId {
-      found.has(earlier)
-        == any done in names[..at] { only_stands_for(index, done, earlier, revision.earlier) }
+      found.has(earlier) == any done in names[..at] { leads_back(index, done, earlier, revision) }
     }
 
-    if accepted_for(index, name, revision.earlier) is [only] { found.add(only) }
+    found.extend(givers_of(index, name, revision))
   }
 
   found
 }
 
-spec fn only_stands_for(index: Index, name: NameId, species: NameId, edition: Edition) -> Bool {
-  accepted_for(index, name, edition) returns meanings and meanings == [species]
+// Returns the earlier edition's species that one of the later edition's names leads back to.
+pub fn givers_of(index: Index, name: NameId, revision: Revision) -> List<NameId> fails Damaged {
+  claim if succeeds {
+    every species: NameId {
+      result.has(species) == leads_back(index, name, species, revision)
+    }
+  }
+
+  species = accepted_for(index, name, revision.earlier)
+  if species.size > 1 and not accepts(index, name, revision.later) { [] } else { species }
 }
 
-// Whether the later species has a name that stood for the earlier one alone.
+// Whether the name stood for the species, and either for nothing else or is now accepted.
+spec fn leads_back(index: Index, name: NameId, species: NameId, revision: Revision) -> Bool {
+  stands_for(index, name, species, revision.earlier)
+    and (has_one_meaning(index, name, revision.earlier) or is_accepted(index, name, revision.later))
+}
+
+// Whether the later species has a name that leads back to the earlier one.
 spec fn took_name(index: Index, later: NameId, earlier: NameId, revision: Revision) -> Bool {
   names_of(index, later, revision.later) returns names
-    and any name in names { only_stands_for(index, name, earlier, revision.earlier) }
+    and any name in names { leads_back(index, name, earlier, revision) }
 }
 
 // Returns the names by which a species carries on into a later edition.
@@ -302,6 +341,15 @@ pub fn names_of(index: Index, species: NameId, edition: Edition) -> List<NameId>
   }
 
   names
+}
+
+// Returns the species' synonyms in the earlier edition that aren't its synonyms in the later.
+pub fn synonyms_lost(index: Index, species: NameId, revision: Revision) -> List<NameId>
+    fails Damaged {
+  links = index.links_to(species, revision.earlier)
+  if links.is_empty() { return [] }
+  kept = Set.of(index.links_to(species, revision.later))
+  links.filter(link => link.kind == :synonym and not kept.has(link)).map(link => link.name)
 }
 
 fn partly_links(links: [Link]) -> List<Link> { links.filter(link => link.kind == :partly) }

@@ -37,6 +37,13 @@ test "a name that stays divided doesn't join the species that share it" {
   expect successors_of_a(divided, divided) == "a"
 }
 
+test "a divided name that's accepted again is a successor, but never the only one" {
+  divided = "a; b; x synonym-of a; x synonym-of b"
+  expect successors_of_a(divided, "a; b; c; x; x partly c") == "a c x"
+  expect successors_of_a(divided, "b; x") == ""
+  expect successors_of_a(divided, "a; b; x synonym-of b") == "a"
+}
+
 test "a species whose name is dropped carries on by its synonym" {
   expect successors_of_a("a; b synonym-of a", "b") == "b"
 }

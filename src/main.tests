@@ -253,7 +253,7 @@ test "a name that the checklist lacked at either end is marked" with scenarios {
   })
 }
 
-test "a name that the earlier edition divides wasn't accepted there, but was listed"
+test "a name that the earlier edition divides leads back to its species, though they're dropped"
     with scenarios {
   with_foxes(() => {
     divided = edition(1900, "Bb; Cc; Aa synonym-of Bb; Aa synonym-of Cc")
@@ -263,8 +263,7 @@ test "a name that the earlier edition divides wasn't accepted there, but was lis
       stdout: """
         Aa Holt, on a label of 1910
           1910  Aa Holt is accepted
-          1900  Aa Holt wasn't accepted
-          1900  Aa Holt is listed as Bb Holt; Cc Holt
+          1900  Aa Holt was divided among Bb Holt; Cc Holt
         In the 1900 edition:
           Bb Holt
           Cc Holt

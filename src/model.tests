@@ -57,8 +57,25 @@ pub fn species_and_parts(list: Checklist, name: Int) -> List<Int> {
   found
 }
 
-pub fn carries_on(earlier: Checklist, from: Int, later: Checklist, to: Int) -> Bool {
+fn gives_name(earlier: Checklist, from: Int, later: Checklist, to: Int) -> Bool {
   those(n => species_for(earlier, n) == [from]).any(n => species_and_parts(later, n).has(to))
+}
+
+// Whether the species was one of several that had the name, which is now accepted and leads to
+// `to`.
+fn revives(earlier: Checklist, from: Int, name: Int, later: Checklist, to: Int) -> Bool {
+  is_accepted(later, name)
+    and leads_to(earlier, name, from)
+    and species_for(earlier, name).size > 1
+    and species_and_parts(later, name).has(to)
+}
+
+pub fn comes_from(earlier: Checklist, from: Int, later: Checklist, to: Int) -> Bool {
+  gives_name(earlier, from, later, to) or those(n => revives(earlier, from, n, later, to)).size > 0
+}
+
+pub fn carries_on(earlier: Checklist, from: Int, later: Checklist, to: Int) -> Bool {
+  comes_from(earlier, from, later, to) and those(n => gives_name(earlier, from, later, n)).size > 0
 }
 
 // Returns the one species that a name stands for, or stays with if the edition leaves it out.
@@ -86,13 +103,37 @@ pub fn is_tied_by(
   other: Int,
 ) -> Bool {
   if next < at {
-    return species_for(lists[next], name) == [other]
-      and is_tied_by(lists, name, next, other, at, species)
+    return is_left_out(lists[next + 1..at], name)
+      and (revives(lists[next], other, name, lists[at], species)
+        or species_for(lists[next], name) == [other]
+          and species_and_parts(lists[at], name).has(species))
   }
 
-  lists[at + 1..next].all(list => species_for(list, name).is_empty())
-    and holder(lists, name, at) == species
+  is_left_out(lists[at + 1..next], name)
     and species_and_parts(lists[next], name).has(other)
+    and (holder(lists, name, at) == species
+      or revives(lists[at], species, name, lists[next], other)
+        and has_other_tie(lists, species, at, next))
+}
+
+fn is_left_out(lists: [Checklist], name: Int) -> Bool {
+  lists.all(list => species_for(list, name).is_empty())
+}
+
+// Whether the later edition lists a species that this one has become, or a name that's left with
+// one.
+fn has_other_tie(lists: [Checklist], species: Int, from: Int, to: Int) -> Bool {
+  listed = those(name => not is_left_out([lists[to]], name))
+  for at in from..to {
+    fitting = expected(lists, species, from, at).0
+    for name in listed {
+      if fitting.has(names[name]) { return true }
+      was = holder(lists, name, at) else continue
+      if fitting.has(names[was]) and is_left_out(lists[at + 1..to], name) { return true }
+    }
+  }
+
+  false
 }
 
 // Returns what the species that have fitted, each with its edition, are tied to in this edition.
@@ -229,6 +270,33 @@ test "no forward trace loses a name or its mark because an edition doesn't repea
           expect after.names.has_all(before.names)
           expect before.doubts.is_empty() or not after.doubts.is_empty()
         }
+      }
+    }
+  }
+}
+
+// This doesn't use the rules for a trace either. A divided synonym only ever adds doubt.
+test "a label that's marked without the rows of a divided name is still marked with them" (
+  drawn: [Checklist; 4],
+  synonym: Number,
+) {
+  (one, other) = ((synonym + 1) % names.size, (synonym + 2) % names.size)
+  var lists = drawn
+  for species in [one, other] {
+    if not is_accepted(lists[0], species) { lists[0][species] = :accepted(none) }
+  }
+
+  lists[0][synonym] = :synonym(one, other)
+  full_file = index_of(lists)
+  lists[0][synonym] = :unlisted
+  thinned_file = index_of(lists)
+  (full, thinned) = (index.open(full_file), index.open(thinned_file))
+  for label in those(n => n != synonym) {
+    for from in 0..lists.size {
+      for to in 0..lists.size {
+        without = trace_of(thinned, label, from, to) else continue
+        traced = trace_of(full, label, from, to) else panic("only the synonym was added")
+        expect without.doubts.is_empty() or not traced.doubts.is_empty()
       }
     }
   }

@@ -108,20 +108,20 @@ pub fn full_name(index: Index, id: NameId) -> List<u8> fails Damaged {
 }
 
 table change_text(change: Change) -> Str {
-  :accepted         => "is accepted"
-  :synonym          => "is a synonym of"
-  :renamed          => "is renamed"
-  :merged           => "is merged into"
-  :split            => "is split into"
-  :dropped          => "is dropped"
-  :renamed_from     => "was called"
-  :split_from       => "was part of"
-  :merged_from      => "was divided among"
-  :not_yet_listed   => "wasn't listed"
-  :not_yet_accepted => "wasn't accepted"
-  :relisted         => "is listed as"
-  :tied             => "is tied to the name"
-  :still_tied       => "is tied to the name"
+  :accepted       => "is accepted"
+  :synonym        => "is a synonym of"
+  :renamed        => "is renamed"
+  :merged         => "is merged into"
+  :split          => "is split into"
+  :dropped        => "is dropped"
+  :renamed_from   => "was called"
+  :split_from     => "was part of"
+  :merged_from    => "was divided among"
+  :not_yet_listed => "wasn't listed"
+  :relisted       => "is listed as"
+  :tied           => "is tied to the name"
+  :still_tied     => "is tied to the name"
+  :jointly_tied   => "is tied to the name"
 }
 
 fn doubt_text(doubt: Doubt, years: [Year], label_year: Year) -> Text {

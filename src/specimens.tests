@@ -50,7 +50,7 @@ fn rename(edit naming: Naming, from: Int, to: Int) {
   }
 }
 
-fn rows(before: Naming, now: Naming, lists_old_synonyms: Bool) -> Text {
+fn rows(before: Naming, now: Naming, lists_old_synonyms: Bool) -> Set<Text> {
   var found = Set<Text>()
   for population, name in now {
     found.add("{name}")
@@ -62,22 +62,38 @@ fn rows(before: Naming, now: Naming, lists_old_synonyms: Bool) -> Text {
     if lists_old_synonyms and population != name { found.add("{population} synonym-of {name}") }
   }
 
-  found.keys().join(";")
+  found
+}
+
+// A divided name that's accepted again is taken to have part of each species that had it, whether
+// or not it truly does. Returns each such species with the name, and with each of the name's parts.
+fn presumed_ties(earlier: Set<Text>, later: Set<Text>) -> List<(Int, Int)> {
+  all = List.filled_by(population_count, p => p)
+  all.filter(name => later.has("{name}")).flat_map(name => {
+    sharers = all.filter(species => earlier.has("{name} synonym-of {species}"))
+    var parts: List<Int> = if sharers.size > 1 { [name] } else { [] }
+    for _ in all {
+      parts = all.filter(p => parts.any(whole => whole == p or later.has("{whole} partly {p}")))
+    }
+
+    sharers.flat_map(species => parts.map(part => (species, part)))
+  })
 }
 
 fn check_specimens(revisions: [Revision]) {
-  var naming: Naming = [0, 0, 0, 3, 3], namings = List<Naming>(), editions = List<Text>()
-  for number, revision in revisions {
+  var naming: Naming = [0, 0, 0, 3, 3], namings = List<Naming>(), editions = List<Set<Text>>()
+  for revision in revisions {
     before = copy naming
     for act in revision.acts {
       if act is some(done) { apply(edit naming, done) }
     }
 
-    editions.push(edition(1900 + number, rows(before, naming, revision.lists_old_synonyms)))
+    editions.push(rows(before, naming, revision.lists_old_synonyms))
     namings.push(naming)
   }
 
-  file = index_file(editions)
+  file =
+    index_file(List.filled_by(editions.size, e => edition(1900 + e, editions[e].keys().join(";"))))
   packed = index.open(file)
   for population in 0..population_count {
     for from, labeled in namings {
@@ -89,7 +105,7 @@ fn check_specimens(revisions: [Revision]) {
         expect names.all(name => truth.any(accepted => name == "{accepted}"))
         if traced.doubts.is_empty() { expect names == ["{truth[population]}"] }
         if from == to { expect traced.doubts == [] }
-        for step in traced.steps[1..] { check_step(packed, step, namings) }
+        for step in traced.steps[1..] { check_step(packed, step, namings, editions) }
         for later in from + 1..=to {
           (before, now) = (namings[later - 1], namings[later])
           parts = Set.of(members(before, before[population]).map(member => now[member]))
@@ -116,14 +132,20 @@ fn number_of(index: Index, name: NameId) -> Int {
   short_form(index, name).to_int() else panic("every name is a number")
 }
 
-// A renaming keeps just the same populations, and a merger adds others to them.
-fn check_step(index: Index, step: Step, namings: [Naming]) {
+// A renaming keeps just the same populations, and a merger adds others to them or is presumed to.
+fn check_step(index: Index, step: Step, namings: [Naming], editions: [Set<Text>]) {
   if step.change is not :renamed | :merged | :renamed_from | :split_from { return }
   left = if step.change is :renamed | :merged { Int(step.edition) - 1 } else { step.edition + 1 }
-  before = members(namings[left], number_of(index, step.name))
-  now = members(namings[step.edition], number_of(index, step.names[0]))
+  (from, to) = (number_of(index, step.name), number_of(index, step.names[0]))
+  (before, now) = (members(namings[left], from), members(namings[step.edition], to))
+  is_presumed = if left < step.edition {
+    presumed_ties(editions[left], editions[step.edition]).any(tie => tie.0 != from and tie.1 == to)
+  } else {
+    presumed_ties(editions[step.edition], editions[left]).any(tie => tie.0 == to and tie.1 != from)
+  }
+
   expect step.names.size == 1 and now.has_all(before)
-  expect (now == before) == (step.change is :renamed | :renamed_from)
+  expect (now == before and not is_presumed) == (step.change is :renamed | :renamed_from)
 }
 
 test "a specimen's true name is always among the answers, and is the answer if there's no mark" (
@@ -134,5 +156,10 @@ test "a specimen's true name is always among the answers, and is the answer if t
 
 test "two editions running each move a part of one species to the same other" {
   moves: List<Act?> = [none, :join(1, 3), :join(2, 3)]
+  check_specimens(moves.map(act => Revision { acts: [act, none], lists_old_synonyms: false }))
+}
+
+test "a divided name comes back as the new name of just one of its species" {
+  moves: List<Act?> = [:separate(1), :join(0, 1), :prefer(0)]
   check_specimens(moves.map(act => Revision { acts: [act, none], lists_old_synonyms: false }))
 }

@@ -53,10 +53,9 @@ fn read_report(text: Str) -> PrintedReport {
 fn expected_step(lists: [Checklist], name: Int, at: Int, next: Int) -> PrintedStep? {
   names = those(n => is_tied(lists, at, name, next, n))
   if names == [name] { return none }
-  has_company = those(n => n != name and names.any(to => is_tied(lists, at, n, next, to))).size > 0
+  has_company = those(n => n != name and names.any(to => is_tied(lists, next, to, at, n))).size > 0
   (forward, back) = match names.size {
-    0 if species_for(lists[next], name).is_empty() => ("is dropped", "wasn't listed")
-    0 => ("is dropped", "wasn't accepted")
+    0 => ("is dropped", "wasn't listed")
     1 if has_company => ("is merged into", "was part of")
     1 => ("is renamed", "was called")
     else => ("is split into", "was divided among")
@@ -69,7 +68,7 @@ fn is_tied(lists: [Checklist], at: Int, name: Int, next: Int, other: Int) -> Boo
   if next > at {
     carries_on(lists[at], name, lists[next], other)
   } else {
-    carries_on(lists[next], other, lists[at], name)
+    model.comes_from(lists[next], other, lists[at], name)
   }
 }
 
@@ -103,10 +102,6 @@ fn check_steps(lists: [Checklist], label: Int, from: Int, to: Int, printed: Prin
   for step in printed.steps {
     if step.words == "is dropped" or step.words == "wasn't listed" {
       expect species_for(lists[step.edition], step.name) == []
-    }
-
-    if step.words == "wasn't accepted" {
-      expect not model.is_accepted(lists[step.edition], step.name)
     }
   }
 

@@ -128,7 +128,8 @@ fn can_reuse(traced: Trace, source: Era, era: Era, direction: Direction) -> Bool
   if era.origin == source.origin { return true }
   if era.species is none or era.species != source.species { return false }
   traced.steps[1..].all(step => match direction {
-    // A name that's left out stays with its species, so a later start has the same ties.
+    // A name that's left out stays with its species, so a later start has the same ties. One that
+    // was divided doesn't.
     :forward => step.edition > era.origin.edition or step.change is :tied | :still_tied
     :back => step.edition < era.origin.edition
   })

@@ -8,6 +8,7 @@ import ./dormancy { Dormancy, Holder }
 import ./index { Index }
 import ./lineage { Revision }
 import ./links { NameId }
+import ./revival { Revival, revivals_of }
 import ./span { Edition }
 
 // Why a curator has to look at the specimen.
@@ -199,21 +200,24 @@ pub fn follow(index: Index, label: NameId, year: Year, wanted: Edition) -> Trace
   origin = Origin { label, edition: start, is_after_label: years[start] > year }
   is_listed = was_listed(index, label, year)
   var trace = Trace.start(index, origin, is_listed)
-  var at = start, dormant = Dormancy.new()
+  var at = start, dormant = Dormancy.new(), revivals = List<Revival>()
   while at != wanted {
     invariant start <= at <= wanted or wanted <= at <= start
     invariant trace.has_true_steps(index) and trace.steps[0].name == label
     invariant trace.steps[0].edition == start
     invariant trace.doubts.has(:label_unlisted) != is_listed
     invariant are_true(index, trace.left_out) and dormant.is_true(index)
+    invariant trace.has_met(index, revivals)
     invariant trace.is_complete(index, origin, at)
     invariant every doubt in trace.doubts { doubt.is_on_way(start, at) }
     invariant lineage.are_accepted(index, trace.names, at)
     invariant lineage.has_meanings(index, trace.names, label, at)
 
     if at < wanted {
+      revision = Revision { earlier: at, later: at + 1 }
       trace.tie_dormant_names(index, at, edit dormant)
-      trace.cross(index, Revision { earlier: at, later: at + 1 }, :forward)
+      trace.tie_revived_names(index, revision, edit revivals, edit dormant)
+      trace.cross(index, revision, :forward)
       at += 1
     } else {
       trace.cross(index, Revision { earlier: at - 1, later: at }, :back)
@@ -273,7 +277,7 @@ fn last_to_accept(index: Index, name: NameId, year: Year) -> Edition? fails Dama
   own = try edition_in_force(index.years(), year)
   for number in reverse 0..own + 1 {
     edition = Edition.of(number) else fail Damaged {}
-    if index.links_from(name, edition).any(link => link.kind is :top | :parent) { return edition }
+    if lineage.accepts(index, name, edition) { return edition }
   }
 
   none
@@ -381,6 +385,84 @@ fn Trace.tie_dormant_names(edit self, index: Index, edition: Edition, edit dorma
   }
 }
 
+spec fn Trace.has_met(self, index: Index, revivals: [Revival]) -> Bool {
+  every each in revivals { lead_to(@steps, each.species) and each.is_true(index) }
+}
+
+// Ties the divided names that the later edition accepts to the species on the way that had them.
+// `revivals` has those that are still to come, and those that have made a tie.
+fn Trace.tie_revived_names(
+  edit self,
+  index: Index,
+  revision: Revision,
+  edit revivals: List<Revival>,
+  edit dormant: Dormancy,
+) fails Damaged {
+  proved require dormant.is_true(index) and are_true(index, @left_out) and @has_met(index, revivals)
+  claim if succeeds {
+    dormant.is_true(index) and are_true(index, @left_out) and @has_met(index, revivals)
+  }
+
+  claim identical(self, Trace { ..old self, left_out: @left_out })
+
+  revivals.append(revivals_of(index, @names, revision))
+
+  // Such a name is never a species' only tie.
+  var lasts = Map<Holder, Bool>()
+  for each in revivals {
+    if each.accepted != revision.later { continue }
+    if lasts.get_or_insert_by(
+      each.holder(),
+      () => has_other_tie(index, each, revivals, edit dormant),
+    ) {
+      @tie_revived_name(each)
+    }
+  }
+
+  revivals.retain(each => each.accepted != revision.later or lasts.get(each.holder()) == true)
+}
+
+fn Trace.tie_revived_name(edit self, revival: Revival) {
+  proved require lead_to(@steps, revival.species)
+
+  @left_out[revival.name] = Step {
+    edition: revival.last_listed,
+    name: revival.species,
+    change: :jointly_tied,
+    names: [revival.name],
+  }
+}
+
+// Whether the species has a name in the edition of the revival anyway. It's traced by itself, since
+// other species that fit may carry on where it doesn't.
+fn has_other_tie(index: Index, due: Revival, revivals: [Revival], edit dormant: Dormancy) -> Bool
+    fails Damaged {
+  proved require dormant.is_true(index) and every each in revivals { each.is_true(index) }
+  claim if succeeds { dormant.is_true(index) }
+
+  if lineage.is_listed(index, due.species, due.accepted) { return true }
+
+  origin = Origin { label: due.species, edition: due.last_listed, is_after_label: false }
+  var alone = Trace.start(index, origin, true)
+  for at in due.last_listed..due.accepted {
+    invariant are_true(index, alone.left_out) and dormant.is_true(index)
+
+    revision = Revision { earlier: at, later: at + 1 }
+    alone.tie_dormant_names(index, at, edit dormant)
+    for earlier in revivals {
+      if earlier.accepted < due.accepted
+          and earlier.last_listed == at
+          and alone.names.has(earlier.species) {
+        alone.tie_revived_name(earlier)
+      }
+    }
+
+    alone.cross(index, revision, :forward)
+  }
+
+  not alone.names.is_empty()
+}
+
 // What's true all the way through `cross`, of the steps so far and the names that they've reached.
 spec fn Trace.is_followed_by(
   self,
@@ -464,7 +546,7 @@ fn Trace.cross(edit self, index: Index, revision: Revision, direction: Direction
 
     if not lineage.is_listed(index, name, edition) {
       left_out[name] = step
-    } else if not reached.has_all(crossing.tied_by(index, name, edition, direction)) {
+    } else if not reached.has_all(crossing.tied_by(index, name, step.edition, edition, direction)) {
       @steps.push(step)
       take_up(index, name, edition, direction, edit reached, edit @steps)
     }

@@ -161,6 +161,48 @@ test "only the last listing of a name says which species it stays with" {
   expect traced(["a; b; x synonym-of a", second, "a; b", "a; b; x"], "a", 1920, 3).names == "a"
 }
 
+const shared_x = "a; b; x synonym-of a; x synonym-of b"
+
+test "a divided name waits for a trace that had its species, and not for a later one" {
+  editions: List<Str> = [shared_x, "b; c; a synonym-of c", "b; c; p; x; x partly p"]
+  expect traced(editions, "a", 1900, 2) == Outcome {
+    names: "c p x",
+    steps: "0 a accepted (a), 1 a renamed (c), 0 a jointly_tied (x), 2 x relisted (p x)",
+    doubts: [:split(2)],
+  }
+
+  expect traced(editions, "c", 1910, 2) == Outcome { names: "c", steps: "1 c accepted (c)" }
+  expect traced(editions, each("p", "x"), 1920, 0).names == "a b"
+}
+
+test "a divided name that's next listed as a synonym ties nothing" {
+  expect traced([shared_x, "a; b", "a; b; x synonym-of b", "a; b; x"], "a", 1900, 3)
+    == Outcome { names: "a", steps: "0 a accepted (a)" }
+}
+
+test "a divided name that has waited is never a species' only tie" {
+  between = each("a; b", "b")
+  expect traced([shared_x, between, "b; x"], "a", 1900, 2).names == ""
+
+  // Another part of the label's species carries on, but never had the name.
+  divided = "{shared_x}; c; w synonym-of a; w synonym-of c"
+  expect traced(["w", divided, "{between}; c", "b; c; x"], "w", 1900, 3).names == "c"
+}
+
+test "a species is merged into a name that it shared, even with one that's dropped" {
+  expect traced([shared_x, "x; a synonym-of x"], "a", 1900, 1)
+    == Outcome { names: "x", steps: "0 a accepted (a), 1 a merged (x)" }
+}
+
+test "a species' other tie may be one that has waited too" {
+  expect traced([shared_x, "b", "a; b; x"], "a", 1900, 2).names == "a x"
+  second = each(shared_x, "{shared_x}; y synonym-of a")
+  expect traced(["a; y synonym-of a", second, "b; x; y"], "a", 1910, 2).names == "x y"
+  both = "{shared_x}; y synonym-of a; y synonym-of b"
+  expect traced([both, "a", "a; y", "y", "x; y"], "a", 1900, 4).names == "x y"
+  expect traced([both, "a", "y", "y", "x; y"], "a", 1900, 4).names == ""
+}
+
 test "a label that its year's checklist doesn't have starts from another, and is marked" {
   editions: List<Str> = ["a", "b; a synonym-of b", "b", "b; c; a synonym-of b"]
   expect traced(editions, "a", 1899, 0)
