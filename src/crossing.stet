@@ -53,9 +53,7 @@ pub spec fn Step.is_true(self, index: Index) -> Bool {
     :relisted => any direction: Direction {
       listed_as(index, @name, @edition, direction) returns found and @names == found.keys()
     }
-    :tied => @names is [only] and any direction: Direction {
-      ties_of(index, @name, @edition, direction) returns ties and ties.has(only)
-    }
+    :tied => @names is [only] and is_tie(index, only, @name, @edition)
     :still_tied => @names is [only] and lineage.has_one_meaning(index, only, @edition)
     :jointly_tied => @names is [only] and lineage.stands_for(index, only, @name, @edition)
   }
@@ -190,16 +188,30 @@ pub fn listed_as(index: Index, name: NameId, edition: Edition, direction: Direct
   if direction == :forward { lineage.with_parts(index, names, edition) } else { names }
 }
 
-// Returns the names that tie a species to others in this direction.
-pub fn ties_of(
+// Whether the name ties the species to others, in a later edition or an earlier one.
+pub spec fn is_tie(index: Index, name: NameId, species: NameId, edition: Edition) -> Bool {
+  lineage.belongs_to(index, name, species, edition)
+    or lineage.names_taken(index, species, edition) returns names and names.has(name)
+}
+
+// Returns the names that tie a species to others, and that the edition reached leaves out.
+pub fn ties_left_out(
   index: Index,
   species: NameId,
-  edition: Edition,
+  revision: Revision,
   direction: Direction,
 ) -> List<NameId> fails Damaged {
+  claim if succeeds {
+    every name in result { is_tie(index, name, species, direction.start_of(revision)) }
+  }
+
   match direction {
-    :forward => lineage.names_given(index, species, edition)
-    :back => lineage.names_taken(index, species, edition)
+    :forward => lineage.names_of(index, species, revision.earlier).filter(name => {
+      lineage.is_left_out(index, name, revision.later)
+        and lineage.accepted_for(index, name, revision.earlier).size == 1
+    })
+    :back => lineage.names_taken(index, species, revision.later)
+      .filter(name => { lineage.is_left_out(index, name, revision.earlier) })
   }
 }
 

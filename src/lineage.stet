@@ -55,7 +55,7 @@ spec fn moves_part(index: Index, whole: NameId, part: NameId, edition: Edition) 
 }
 
 // Whether it's the species' own name or its synonym, and stands for nothing else.
-spec fn belongs_to(index: Index, name: NameId, species: NameId, edition: Edition) -> Bool {
+pub spec fn belongs_to(index: Index, name: NameId, species: NameId, edition: Edition) -> Bool {
   (name == species
       or index.links_to(species, edition) returns links
         and links.has(Link { name, kind: :synonym, target: species }))
@@ -126,6 +126,12 @@ pub fn only_one(species: [NameId]) -> NameId? {
 
 pub fn is_listed(index: Index, name: NameId, edition: Edition) -> Bool fails Damaged {
   not index.links_from(name, edition).is_empty()
+}
+
+// The opposite of `is_listed`. It's quicker, as it stops at the name's first link, but isn't
+// proved.
+pub fn is_left_out(index: Index, name: NameId, edition: Edition) -> Bool fails Damaged {
+  index.last_listing(name, edition) != edition
 }
 
 pub fn accepts(index: Index, name: NameId, edition: Edition) -> Bool fails Damaged {

@@ -576,10 +576,8 @@ fn newly_left_out(
   edition = direction.start_of(revision)
   var left_out = Map<NameId, Step>()
   for species in names {
-    for name in crossing.ties_of(index, species, edition, direction) {
-      if not lineage.is_listed(index, name, direction.end_of(revision)) {
-        left_out[name] = Step { edition, name: species, change: :tied, names: [name] }
-      }
+    for name in crossing.ties_left_out(index, species, revision, direction) {
+      left_out[name] = Step { edition, name: species, change: :tied, names: [name] }
     }
   }
 
