@@ -176,6 +176,7 @@ pub fn successors(index: Index, species: NameId, revision: Revision) -> Set<Name
   names = names_of(index, species, revision.earlier)
   for done, name in names {
     invariant every later in found { shares_name(index, species, later, revision) }
+    invariant are_accepted(index, found, revision.later)
     invariant every each in revived { is_revived(index, species, each, revision) }
     invariant every each in names[..done] {
       if has_one_meaning(index, each, revision.earlier) {
@@ -193,6 +194,8 @@ pub fn successors(index: Index, species: NameId, revision: Revision) -> Set<Name
   }
 
   if found.is_empty() { return found }
+  spec first = found.key_at(0)
+  prove found.has(first) and shares_name(index, species, first, revision)
   found.extend(revived)
   with_parts(index, found, revision.later)
 }
