@@ -144,10 +144,32 @@ fn neighbors(index: Index, name: NameId, revision: Revision, direction: Directio
   }
 }
 
+// For some of the species that a crossing reaches, how many are tied to each. Without this, a large
+// merger would be counted again for every species in it.
+pub type TieCounts = Map<NameId, Int>
+
+pub spec fn are_counted(
+  index: Index,
+  counts: TieCounts,
+  revision: Revision,
+  direction: Direction,
+) -> Bool {
+  every name, count in counts {
+    neighbors(index, name, revision, direction.opposite()) returns tied and tied.size == count
+  }
+}
+
 // Returns what becomes of a species, or none if it carries on unchanged.
-pub fn step_for(index: Index, name: NameId, revision: Revision, direction: Direction) -> Step?
-    fails Damaged {
+pub fn step_for(
+  index: Index,
+  name: NameId,
+  revision: Revision,
+  direction: Direction,
+  edit counts: TieCounts,
+) -> Step? fails Damaged {
   proved require revision.later == revision.earlier + 1
+  proved require are_counted(index, counts, revision, direction)
+  claim if succeeds { are_counted(index, counts, revision, direction) }
   claim if succeeds {
     every to: NameId {
       gives_way(index, name, to, revision, direction)
@@ -161,7 +183,11 @@ pub fn step_for(index: Index, name: NameId, revision: Revision, direction: Direc
 
   names = neighbors(index, name, revision, direction).into_list()
   if names == [name] { return none }
-  is_shared = names is [only] and neighbors(index, only, revision, direction.opposite()).size > 1
+  is_shared = names is [only]
+    and counts.get_or_insert_by(
+      only,
+      () => neighbors(index, only, revision, direction.opposite()).size,
+    ) > 1
   edition = direction.end_of(revision)
 
   // A species' own name leads to whatever the other edition lists it as.

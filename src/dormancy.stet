@@ -17,8 +17,9 @@ pub data Holder { species: NameId, edition: Edition }
 pub data HeldName { name: NameId, last_listed: Edition }
 
 // The dormant names of each holder that's been worked out so far. Without this, a trace would read
-// back to the first edition from every edition on its way.
-pub type Dormancy { known: Map<Holder, List<HeldName>> }
+// back to the first edition from every edition on its way. `heirs` has those that take a look at
+// all of a holder's names, since each of those names may ask.
+pub type Dormancy { known: Map<Holder, List<HeldName>>, heirs: Map<Holder, NameId?> }
 
 // Whether each name stood for one species alone, in the edition that's given for it.
 pub spec fn were_undivided(index: Index, names: [HeldName]) -> Bool {
@@ -29,7 +30,7 @@ pub spec fn Dormancy.is_true(self, index: Index) -> Bool {
   every _, names in @known { were_undivided(index, names) }
 }
 
-pub fn Dormancy.new() -> Dormancy { Dormancy { known: Map() } }
+pub fn Dormancy.new() -> Dormancy { Dormancy { known: Map(), heirs: Map() } }
 
 pub fn Dormancy.names_with(edit self, index: Index, holder: Holder) -> List<HeldName>
     fails Damaged {
@@ -55,7 +56,7 @@ pub fn Dormancy.names_with(edit self, index: Index, holder: Holder) -> List<Held
 
 // Returns the earlier holders of the names that this one is listed under. Once they're all known,
 // they're all of the edition before.
-fn Dormancy.sources_of(self, index: Index, holder: Holder) -> List<Holder> fails Damaged {
+fn Dormancy.sources_of(edit self, index: Index, holder: Holder) -> List<Holder> fails Damaged {
   if holder.edition == 0 { return [] }
   names = lineage.names_of(index, holder.species, holder.edition)
   Set.of(names.filter_map(name => @holder_of(index, name, holder.edition - 1))).into_list()
@@ -63,7 +64,8 @@ fn Dormancy.sources_of(self, index: Index, holder: Holder) -> List<Holder> fails
 
 // Follows a name from its last listing up to this edition. It stops short at a holder whose heir
 // can't be told yet.
-fn Dormancy.holder_of(self, index: Index, name: NameId, edition: Edition) -> Holder? fails Damaged {
+fn Dormancy.holder_of(edit self, index: Index, name: NameId, edition: Edition) -> Holder?
+    fails Damaged {
   listed = try index.last_listing(name, edition)
   [species] = lineage.accepted_for(index, name, listed) else return none
   var holder = Holder { species, edition: listed }
@@ -78,29 +80,37 @@ fn Dormancy.holder_of(self, index: Index, name: NameId, edition: Edition) -> Hol
 
 // Returns the species that gets the holder's dormant names in the next edition: the one that its
 // own name stands for, or if that's left out, the one that all its other names lead to.
-fn Dormancy.heir_of(self, index: Index, holder: Holder, next: Edition) -> NameId? fails Damaged {
+fn Dormancy.heir_of(edit self, index: Index, holder: Holder, next: Edition) -> NameId?
+    fails Damaged {
   proved require @known.has(holder) or lineage.is_listed(index, holder.species, next) returns true
 
   if lineage.is_listed(index, holder.species, next) {
     return only_one(lineage.accepted_for(index, holder.species, next))
   }
 
+  if @heirs.get(holder) is some(heir) { return heir }
+
   // Dormant names count here too, or the heir would depend on whether a synonym was repeated.
   found = @all_names(index, holder).flat_map(held => lineage.accepted_for(index, held.name, next))
-  only_one(lineage.with_parts(index, Set.of(found), next).into_list())
+  heir = only_one(lineage.with_parts(index, Set.of(found), next).into_list())
+  @heirs[holder] = heir
+  heir
 }
 
 // Returns the names that the sources pass on to this holder, and that its edition leaves out.
-fn Dormancy.inherited(self, index: Index, holder: Holder, sources: [Holder]) -> List<HeldName>
+fn Dormancy.inherited(edit self, index: Index, holder: Holder, sources: [Holder]) -> List<HeldName>
     fails Damaged {
   proved require every source in sources { @known.has(source) }
   claim if succeeds and @is_true(index) { were_undivided(index, result) }
 
   var names = List<HeldName>()
   for source in sources {
-    dormant = @all_names(index, source).filter(held => is_in_gap(index, held.name, holder.edition))
-    if not dormant.is_empty() and @heir_of(index, source, holder.edition) == holder.species {
-      names.append(dormant)
+    // Of all the parts of a split, only the heir reads the source's names.
+    if source.species == holder.species
+        or @heir_of(index, source, holder.edition) == holder.species {
+      names.append(
+        @all_names(index, source).filter(held => is_in_gap(index, held.name, holder.edition))
+      )
     }
   }
 
@@ -118,7 +128,7 @@ fn Dormancy.all_names(self, index: Index, holder: Holder) -> List<HeldName> fail
 
 // Whether the edition leaves the name out, and a later one lists it.
 fn is_in_gap(index: Index, name: NameId, edition: Edition) -> Bool fails Damaged {
-  not lineage.is_listed(index, name, edition)
+  lineage.is_left_out(index, name, edition)
     and index.last_listing(name, index.newest) is some(last)
     and last > edition
 }

@@ -3,7 +3,7 @@ must not panic
 
 import ./checklist { Year }
 import ./column { Damaged }
-import ./crossing { Change, Direction, Step, gives_way, has_neighbors }
+import ./crossing { Change, Direction, Step, TieCounts, gives_way, has_neighbors }
 import ./dormancy { Dormancy, Holder }
 import ./index { Index }
 import ./lineage { Revision }
@@ -512,14 +512,15 @@ fn Trace.cross(edit self, index: Index, revision: Revision, direction: Direction
   claim if succeeds and @names.size == 1 { @doubts == old @doubts }
 
   edition = direction.end_of(revision)
-  var reached = Set<NameId>()
+  var reached = Set<NameId>(), counts: TieCounts = Map()
   for name in @names {
+    invariant crossing.are_counted(index, counts, revision, direction)
     invariant (old self).is_followed_by(index, @steps, reached, revision, direction)
     invariant every was in @names {
       _rest.has(was) or has_neighbors(index, reached, was, revision, direction)
     }
 
-    if crossing.step_for(index, name, revision, direction) is some(step) {
+    if crossing.step_for(index, name, revision, direction, edit counts) is some(step) {
       reached.extend(step.names)
       @steps.push(step)
     } else {
