@@ -7,7 +7,7 @@ import ./checklist { Year }
 import ./column { Damaged }
 import ./crossing { Direction }
 import ./index { Index }
-import ./lineage { only_one }
+import ./lineage
 import ./links { NameId }
 import ./sheet { Years }
 import ./span { Edition }
@@ -22,8 +22,8 @@ pub spec fn has_year(periods: [Period], year: Year) -> Bool {
   any period in periods { period.years.has(year) }
 }
 
-// Years that a trace can't tell apart. `species` is what it starts with, unless that's several.
-data Era { years: Years, is_listed: Bool, origin: Origin, species: NameId? }
+// Years that a trace can't tell apart. `species` are those that it starts with.
+data Era { years: Years, is_listed: Bool, origin: Origin, species: List<NameId> }
 
 spec fn is_in_era(eras: [Era], year: Year) -> Bool {
   any era in eras { era.years.has(year) }
@@ -73,7 +73,7 @@ fn eras_of(index: Index, name: NameId) -> List<Era> fails Damaged {
 
     if is_accepted or is_listed and not was_accepted {
       origin = Origin { label: name, edition, is_after_label: false }
-      eras.push(Era { years: in_force, is_listed, origin, species: only_one(meanings) })
+      eras.push(Era { years: in_force, is_listed, origin, species: meanings })
       was_accepted = is_accepted
     } else if eras.last() is some(previous) {
       eras.push(Era { ..previous, years: in_force, is_listed })
@@ -90,7 +90,7 @@ fn era_before(index: Index, name: NameId, edition: Edition, last: Year) -> Era f
     years: Years { ..all_years, last },
     is_listed: false,
     origin: Origin { label: name, edition, is_after_label: true },
-    species: only_one(crossing.listed_as(index, name, edition, :forward).into_list()),
+    species: crossing.listed_as(index, name, edition, :forward).into_list(),
   }
 }
 
@@ -112,10 +112,10 @@ fn trace_eras(index: Index, eras: [Era], wanted: Edition, direction: Direction) 
     invariant if latest is some((_, traced)) { lineage.are_accepted(index, traced.names, wanted) }
 
     if latest is some((source, traced)) and can_reuse(traced, source, era, direction) {
-      add_period(edit periods, era, traced)
+      add_period(edit periods, era, traced, source.origin.edition)
     } else {
       fresh = trace.follow(index, era.origin.label, era.years.first, wanted)
-      add_period(edit periods, era, fresh)
+      add_period(edit periods, era, fresh, era.origin.edition)
       latest = (era, fresh)
     }
   }
@@ -126,7 +126,7 @@ fn trace_eras(index: Index, eras: [Era], wanted: Edition, direction: Direction) 
 // Whether the trace that was made for `source` has the names and marks of `era`'s too.
 fn can_reuse(traced: Trace, source: Era, era: Era, direction: Direction) -> Bool {
   if era.origin == source.origin { return true }
-  if era.species is none or era.species != source.species { return false }
+  if era.species != source.species { return false }
   traced.steps[1..].all(step => match direction {
     // A name that's left out stays with its species, so a later start has the same ties. One that
     // was divided doesn't.
@@ -135,8 +135,9 @@ fn can_reuse(traced: Trace, source: Era, era: Era, direction: Direction) -> Bool
   })
 }
 
-// Stretches the last period over the era if nothing else differs, to save memory.
-fn add_period(edit periods: List<Period>, era: Era, traced: Trace) {
+// `start` is the edition that the trace was made from. The last period takes in the era if nothing
+// else differs, to save memory.
+fn add_period(edit periods: List<Period>, era: Era, traced: Trace, start: Edition) {
   claim every year: Year {
     if era.years.has(year) or has_year(old periods, year) { has_year(periods, year) }
   }
@@ -146,7 +147,13 @@ fn add_period(edit periods: List<Period>, era: Era, traced: Trace) {
       or any was in old periods { identical(period.names, was.names) }
   }
 
-  var doubts = traced.doubts.filter(doubt => doubt != :label_unlisted)
+  var doubts = traced.doubts.filter_map(doubt => match doubt {
+    :label_unlisted => none
+    // A name that's already divided is marked in whichever edition its trace starts from.
+    :split(edition) if edition == start => Doubt.split(era.origin.edition)
+    else => doubt
+  })
+
   if not era.is_listed { doubts.insert(0, :label_unlisted) }
   if edit periods.last() is some(last) and last.names == traced.names and last.doubts == doubts {
     last.years.first = min(last.years.first, era.years.first)

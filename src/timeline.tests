@@ -37,6 +37,19 @@ test "every year's period agrees with its trace, when each edition changes one n
   check_against_traces(index_of(lists), model_years)
 }
 
+test "every year's period agrees with its trace, for a name that's divided from the start" (
+  changes: [(Number, Entry)?; 6],
+) {
+  var list: Checklist = [:synonym(1, 2), :accepted(none), :accepted(none), :unlisted]
+  var lists: List<Checklist> = [list]
+  for change in changes {
+    if change is some((name, entry)) { list[name] = entry }
+    lists.push(list)
+  }
+
+  check_against_traces(index_of(lists), model_years)
+}
+
 test "a trace isn't reused past a tie, a part or a move that another start wouldn't share" {
   editions = each(
     "a; x | a | a | a; x synonym-of a",
