@@ -6,9 +6,9 @@ import ./index { Index }
 import ./links { NameId }
 import ./readings { Lexicon }
 import ./report { Report }
-import ./sheet { Columns, Sheet }
+import ./sheet { Columns, Sheet, Years }
 import ./span { Edition }
-import ./timeline { Period }
+import ./timeline { Period, all_years }
 import ./verdict { Note, Question, Status, Verdict }
 
 const headings = "status\tanswer\tread as\tnotes\t"
@@ -47,29 +47,54 @@ fn timelines_for(index: Index, questions: [Question], wanted: Edition) -> Map<Na
     fails Damaged {
   // What a reading is traced to doesn't depend on the other labels.
   claim if succeeds {
-    every name, periods in result { periods == timeline.periods_of(index, name, wanted) }
-  }
-
-  claim if succeeds {
     every question in questions {
-      if question is :traceable(found, _) {
-        every name in found { result.has(name) }
+      if question is :traceable(found, years) {
+        every name in found {
+          result.has(name)
+            and timeline.are_periods_for(index, name, wanted, result[name], years else all_years)
+        }
       }
     }
   }
 
-  var names = Set<NameId>()
+  asked = years_asked(questions)
+  Map.of_pairs(
+    parallel.map(
+      asked.keys(),
+      name => (name, timeline.periods_of(index, name, asked[name], wanted)),
+    )
+  )
+}
+
+spec fn asks_about(asked: Map<NameId, List<Years>>, names: [NameId], years: Years?) -> Bool {
+  every name in names { asked.has(name) and asked[name].has(years else all_years) }
+}
+
+// Returns the years of the labels that may mean each name.
+fn years_asked(questions: [Question]) -> Map<NameId, List<Years>> {
+  claim every question in questions {
+    if question is :traceable(found, years) { asks_about(result, found, years) }
+  }
+
+  var asked = Map<NameId, List<Years>>()
   for done, question in questions {
     invariant every each in questions[..done] {
-      if each is :traceable(found, _) {
-        every name in found { names.has(name) }
-      }
+      if each is :traceable(found, years) { asks_about(asked, found, years) }
     }
 
-    if question is :traceable(found, _) { names.extend(found) }
+    :traceable(names, given) = question else continue
+    for at, name in names {
+      invariant every each in questions[..done] {
+        if each is :traceable(found, years) { asks_about(asked, found, years) }
+      }
+
+      invariant asks_about(asked, names[..at], given)
+
+      asked.get_or_insert(name, []).push(given else all_years)
+    }
   }
 
-  Map.of_pairs(parallel.map(names.keys(), name => (name, timeline.periods_of(index, name, wanted))))
+  asked
 }
 
 // Returns the four cells that go in front of a row, each with its tab.

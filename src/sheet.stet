@@ -25,6 +25,17 @@ pub type BadRow = too_many_cells | bad_year
 
 pub fn Years.has(self, year: Year) -> Bool { @first <= year <= @last }
 
+pub fn Years.meets(self, other: Years) -> Bool { @first <= other.last and other.first <= @last }
+
+pub spec fn Years.covers(self, other: Years) -> Bool {
+  @first <= other.first and other.last <= @last
+}
+
+// Returns the shortest range that covers both.
+pub fn Years.joined(self, other: Years) -> Years {
+  Years { first: min(@first, other.first), last: max(@last, other.last) }
+}
+
 pub fn parse(text: [u8]) -> Sheet fails BadHeader {
   // No label is taken for a column name because the line before it ends in CR alone.
   claim if succeeds { not result.header.has('\r') }

@@ -3,6 +3,9 @@
 // A trace for every edition would be too slow for a drawer. But a trace that reaches an edition
 // with nothing to report goes on just as one that starts there from the same species. So this
 // traces the years that are farthest from the wanted edition first, and reuses what it can.
+//
+// Nothing is reused from one stretch of years to the next. So a stretch that no label asks about is
+// skipped, and that changes no other's periods.
 import ./checklist { Year }
 import ./column { Damaged }
 import ./crossing { Direction }
@@ -13,13 +16,17 @@ import ./sheet { Years }
 import ./span { Edition }
 import ./trace { Doubt, Origin, Trace }
 
-const all_years = Years { first: 1, last: 9999 }
+pub const all_years = Years { first: 1, last: 9999 }
 
 // A trace gives these names and marks for each of these years.
 pub data Period { years: Years, names: Set<NameId>, doubts: List<Doubt> }
 
 pub spec fn has_year(periods: [Period], year: Year) -> Bool {
   any period in periods { period.years.has(year) }
+}
+
+spec fn are_within(periods: [Period], years: Years) -> Bool {
+  every period in periods { years.covers(period.years) }
 }
 
 // Years that a trace can't tell apart. `species` are those that it starts with.
@@ -29,21 +36,117 @@ spec fn is_in_era(eras: [Era], year: Year) -> Bool {
   any era in eras { era.years.has(year) }
 }
 
-// The periods are in no particular order.
-pub fn periods_of(index: Index, name: NameId, wanted: Edition) -> List<Period> fails Damaged {
-  // No year is passed over.
+// Eras that follow one another, and all their years.
+type Stretch { years: Years, eras: List<Era> }
+  claim every era in @eras { @years.covers(era.years) }
+
+// Whether it's one of the name's periods. No label has any part in that.
+pub spec fn is_period_of(index: Index, name: NameId, wanted: Edition, period: Period) -> Bool {
+  stretches_of(index, name) returns stretches and any stretch in stretches {
+    periods_in(index, stretch, wanted) returns periods and periods.has(period)
+  }
+}
+
+// Whether these have all of the name's periods that meet the years, and only periods of that name.
+pub spec fn are_periods_for(
+  index: Index,
+  name: NameId,
+  wanted: Edition,
+  periods: [Period],
+  years: Years,
+) -> Bool {
+  (every period in periods { is_period_of(index, name, wanted, period) }) and every period: Period {
+    if is_period_of(index, name, wanted, period) and years.meets(period.years) {
+      periods.has(period)
+    }
+  }
+}
+
+// Returns at least the periods of the years that are asked about, in no particular order.
+pub fn periods_of(index: Index, name: NameId, asked: [Years], wanted: Edition) -> List<Period>
+    fails Damaged {
+  // None of those years is passed over.
   claim if succeeds {
-    every year: Year { has_year(result, year) }
+    every years in asked {
+      every year: Year {
+        if years.has(year) { has_year(result, year) }
+      }
+    }
+  }
+
+  // Their periods are the same whichever other years are asked about.
+  claim if succeeds {
+    every years in asked { are_periods_for(index, name, wanted, result, years) }
   }
 
   claim if succeeds {
     every period in result { lineage.are_accepted(index, period.names, wanted) }
   }
 
-  eras = eras_of(index, name)
-  earlier = eras.filter(era => era.origin.edition <= wanted)
-  later = eras.filter(era => era.origin.edition > wanted)
+  stretches_of(index, name)
+    .filter(stretch => asked.any(years => years.meets(stretch.years)))
+    .flat_map(stretch => periods_in(index, stretch, wanted))
+}
+
+fn periods_in(index: Index, stretch: Stretch, wanted: Edition) -> List<Period> fails Damaged {
+  claim if succeeds {
+    every year: Year {
+      if is_in_era(stretch.eras, year) { has_year(result, year) }
+    }
+  }
+
+  claim if succeeds {
+    every period in result {
+      stretch.years.covers(period.years) and lineage.are_accepted(index, period.names, wanted)
+    }
+  }
+
+  earlier = stretch.eras.filter(era => era.origin.edition <= wanted)
+  later = stretch.eras.filter(era => era.origin.edition > wanted)
   trace_eras(index, earlier, wanted, :forward) + trace_eras(index, later.reversed(), wanted, :back)
+}
+
+fn stretches_of(index: Index, name: NameId) -> List<Stretch> fails Damaged {
+  claim if succeeds {
+    every year: Year {
+      any stretch in result { is_in_era(stretch.eras, year) }
+    }
+  }
+
+  var stretches = List<Stretch>()
+  eras = eras_of(index, name)
+  for done, era in eras {
+    invariant every year: Year {
+      if is_in_era(eras[..done], year) {
+        any stretch in stretches { is_in_era(stretch.eras, year) }
+      }
+    }
+
+    if edit stretches.last() is some(last) and not begins_stretch(index, eras[done - 1], era) {
+      last.years = last.years.joined(era.years)
+      last.eras.push(era)
+    } else {
+      stretches.push(Stretch { years: era.years, eras: [era] })
+    }
+  }
+
+  stretches
+}
+
+// Whether a quick look shows that something has happened since the era before. Only the time that a
+// drawer takes depends on this.
+fn begins_stretch(index: Index, previous: Era, era: Era) -> Bool fails Damaged {
+  (was, now) = (previous.origin.edition, era.origin.edition)
+  if was == now { return false }
+  if era.species != previous.species { return true }
+
+  // Most names have one species, and are traced too quickly for a look at its rows to pay.
+  if era.species is [only] { return only == era.origin.label and now > was + 1 }
+
+  era.species.any(species => {
+    index.links_from(species, was) != index.links_from(species, now)
+      or index.links_to(species, was) != index.links_to(species, now)
+  })
 }
 
 // Returns an era for any years before the name is first listed, and one for each edition from then
@@ -107,6 +210,12 @@ fn trace_eras(index: Index, eras: [Era], wanted: Edition, direction: Direction) 
     every period in result { lineage.are_accepted(index, period.names, wanted) }
   }
 
+  claim if succeeds {
+    every years: Years {
+      if every era in eras { years.covers(era.years) } { are_within(result, years) }
+    }
+  }
+
   var periods = List<Period>(), latest: (Era, Trace)? = none
   for era in eras {
     invariant if latest is some((_, traced)) { lineage.are_accepted(index, traced.names, wanted) }
@@ -147,6 +256,10 @@ fn add_period(edit periods: List<Period>, era: Era, traced: Trace, start: Editio
       or any was in old periods { identical(period.names, was.names) }
   }
 
+  claim every years: Years {
+    if are_within(old periods, years) and years.covers(era.years) { are_within(periods, years) }
+  }
+
   var doubts = traced.doubts.filter_map(doubt => match doubt {
     :label_unlisted => none
     // A name that's already divided is marked in whichever edition its trace starts from.
@@ -156,8 +269,7 @@ fn add_period(edit periods: List<Period>, era: Era, traced: Trace, start: Editio
 
   if not era.is_listed { doubts.insert(0, :label_unlisted) }
   if edit periods.last() is some(last) and last.names == traced.names and last.doubts == doubts {
-    last.years.first = min(last.years.first, era.years.first)
-    last.years.last = max(last.years.last, era.years.last)
+    last.years = last.years.joined(era.years)
   } else {
     periods.push(Period { years: era.years, names: traced.names, doubts })
   }

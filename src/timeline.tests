@@ -1,17 +1,21 @@
 import ./model { Checklist, Entry, Number, index_of }
 import ./samples { edition, id_of, index_file }
 
-// Each year has just one period, which has the names and marks that a trace gives.
+// Each year has just one period, which has the names and marks that a trace gives, whether or not
+// other years are asked about.
 fn check_against_traces(file: [u8], years: [Year]) {
   index = index.open(file)
   for number in 0..index.names.genus.size {
     name = NameId(number)
     for wanted in 0..=index.newest {
-      periods = periods_of(index, name, wanted)
+      all = periods_of(index, name, [all_years], wanted)
       for year in years {
         traced = trace.follow(index, name, year, wanted)
-        found = periods.filter(period => period.years.has(year))
-        expect found.map(period => (period.names, period.doubts)) == [(traced.names, traced.doubts)]
+        for periods in [all, periods_of(index, name, [Years { first: year, last: year }], wanted)] {
+          found = periods.filter(period => period.years.has(year))
+          expect found.map(period => (period.names, period.doubts))
+            == [(traced.names, traced.doubts)]
+        }
       }
     }
   }
@@ -68,6 +72,22 @@ test "a trace isn't reused past a tie, a part or a move that another start would
 test "a name that never changes has one period, and another from before it was listed" {
   file = index_file([edition(1900, "a"), edition(1910, "a"), edition(1920, "a")])
   index = index.open(file)
-  periods = periods_of(index, id_of(index, "a") else panic("it's listed"), 2)
+  periods = periods_of(index, id_of(index, "a") else panic("it's listed"), [all_years], 2)
   expect periods.map(period => (period.years.first, period.years.last)) == [(1, 1899), (1900, 9999)]
+}
+
+test "years that no label asks about aren't traced, if something has plainly happened since" {
+  divided = "b; c; a synonym-of b; a synonym-of c"
+  editions = each(
+    "a | b; a synonym-of b | a",
+    "{divided} | {divided} | {divided}; d; a synonym-of d",
+    "{divided} | {divided} | {divided}; b partly c",
+  )
+    .split('|')
+    .list()
+  file = index_file(List.filled_by(3, e => edition(1900 + 10 * e, editions[e])))
+  index = index.open(file)
+  name = id_of(index, "a") else panic("it's listed")
+  periods = periods_of(index, name, [Years { first: 1925, last: 1925 }], each(0, 2))
+  expect periods.map(period => period.years) == [Years { first: 1920, last: 9999 }]
 }

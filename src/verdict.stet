@@ -194,5 +194,5 @@ fn is_allowed(period: Period, years: Years?) -> Bool {
   }
 
   range = years else return not period.doubts.has(:label_unlisted)
-  range.first <= period.years.last and period.years.first <= range.last
+  range.meets(period.years)
 }
