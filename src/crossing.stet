@@ -232,12 +232,9 @@ pub fn ties_left_out(
   }
 
   match direction {
-    :forward => lineage.names_of(index, species, revision.earlier).filter(name => {
-      lineage.is_left_out(index, name, revision.later)
-        and lineage.accepted_for(index, name, revision.earlier).size == 1
-    })
+    :forward => lineage.names_left_out(index, species, revision)
     :back => lineage.names_taken(index, species, revision.later)
-      .filter(name => { lineage.is_left_out(index, name, revision.earlier) })
+      .filter(name => { index.leaves_out(name, revision.earlier) })
   }
 }
 

@@ -7,7 +7,7 @@ must not panic
 
 import ./column { Damaged }
 import ./index { Index }
-import ./lineage { only_one }
+import ./lineage { Revision, only_one }
 import ./links { NameId }
 import ./span { Edition }
 
@@ -91,7 +91,9 @@ fn Dormancy.heir_of(edit self, index: Index, holder: Holder, next: Edition) -> N
   if @heirs.get(holder) is some(heir) { return heir }
 
   // Dormant names count here too, or the heir would depend on whether a synonym was repeated.
-  found = @all_names(index, holder).flat_map(held => lineage.accepted_for(index, held.name, next))
+  names = lineage.names_given(index, holder.species, holder.edition)
+    + @known[holder].map(held => held.name)
+  found = names.flat_map(name => lineage.accepted_for(index, name, next))
   heir = only_one(lineage.with_parts(index, Set.of(found), next).into_list())
   @heirs[holder] = heir
   heir
@@ -106,29 +108,21 @@ fn Dormancy.inherited(edit self, index: Index, holder: Holder, sources: [Holder]
   var names = List<HeldName>()
   for source in sources {
     // Of all the parts of a split, only the heir reads the source's names.
-    if source.species == holder.species
-        or @heir_of(index, source, holder.edition) == holder.species {
-      names.append(
-        @all_names(index, source).filter(held => is_in_gap(index, held.name, holder.edition))
-      )
-    }
+    is_heir =
+      source.species == holder.species or @heir_of(index, source, holder.edition) == holder.species
+    if not is_heir { continue }
+    revision = Revision { earlier: source.edition, later: holder.edition }
+    left_out = lineage.names_left_out(index, source.species, revision)
+    held = left_out.map(name => HeldName { name, last_listed: source.edition }) + @known[source]
+    names.append(held.filter(each => is_in_gap(index, each.name, holder.edition)))
   }
 
   names
 }
 
-// Returns the names that belong to the holder alone, whether they're listed or dormant.
-fn Dormancy.all_names(self, index: Index, holder: Holder) -> List<HeldName> fails Damaged {
-  proved require @known.has(holder)
-  claim if succeeds and @is_true(index) { were_undivided(index, result) }
-
-  listed = lineage.names_given(index, holder.species, holder.edition)
-  listed.map(name => HeldName { name, last_listed: holder.edition }) + @known[holder]
-}
-
 // Whether the edition leaves the name out, and a later one lists it.
 fn is_in_gap(index: Index, name: NameId, edition: Edition) -> Bool fails Damaged {
-  lineage.is_left_out(index, name, edition)
+  index.leaves_out(name, edition)
     and index.last_listing(name, index.newest) is some(last)
     and last > edition
 }

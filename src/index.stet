@@ -301,6 +301,18 @@ pub fn Index.links_to(self, name: NameId, edition: Edition) -> List<Link> fails 
   @links_with(@links.by_target, @links.target, name, edition)
 }
 
+// Whether `links_from` would find none. This stops at the first, however many the name has.
+pub fn Index.leaves_out(self, name: NameId, edition: Edition) -> Bool fails Damaged {
+  order = @links.by_name
+  for at in order.partition_point(id => @links.name.get(id) < u32(name))..order.size {
+    id = LinkId(order.get(at))
+    if @links.name.get(Int(id)) != u32(name) { break }
+    if @holds(id, edition) { return false }
+  }
+
+  true
+}
+
 // Returns the latest edition that lists the name, and isn't after this one.
 pub fn Index.last_listing(self, name: NameId, edition: Edition) -> Edition? fails Damaged {
   order = @links.by_name

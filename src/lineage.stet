@@ -128,12 +128,6 @@ pub fn is_listed(index: Index, name: NameId, edition: Edition) -> Bool fails Dam
   not index.links_from(name, edition).is_empty()
 }
 
-// The opposite of `is_listed`. It's quicker, as it stops at the name's first link, but isn't
-// proved.
-pub fn is_left_out(index: Index, name: NameId, edition: Edition) -> Bool fails Damaged {
-  index.last_listing(name, edition) != edition
-}
-
 pub fn accepts(index: Index, name: NameId, edition: Edition) -> Bool fails Damaged {
   claim if succeeds { result == is_accepted(index, name, edition) }
 
@@ -259,6 +253,19 @@ pub fn names_given(index: Index, species: NameId, edition: Edition) -> List<Name
   }
 
   names_of(index, species, edition).filter(name => accepted_for(index, name, edition).size == 1)
+}
+
+// Returns those of them that the later edition leaves out.
+pub fn names_left_out(index: Index, species: NameId, revision: Revision) -> List<NameId>
+    fails Damaged {
+  claim if succeeds {
+    every name in result { belongs_to(index, name, species, revision.earlier) }
+  }
+
+  // The quick test comes first, as a divided name may have many links.
+  names_of(index, species, revision.earlier).filter(name => {
+    index.leaves_out(name, revision.later) and accepted_for(index, name, revision.earlier).size == 1
+  })
 }
 
 // Returns the names by which a species carries on from an earlier edition.

@@ -83,9 +83,9 @@ pub fn periods_of(index: Index, name: NameId, asked: [Years], wanted: Edition) -
     every period in result { lineage.are_accepted(index, period.names, wanted) }
   }
 
-  stretches_of(index, name)
-    .filter(stretch => asked.any(years => years.meets(stretch.years)))
-    .flat_map(stretch => periods_in(index, stretch, wanted))
+  var stretches = stretches_of(index, name)
+  stretches.retain(stretch => asked.any(years => years.meets(stretch.years)))
+  stretches.flat_map(stretch => periods_in(index, stretch, wanted))
 }
 
 fn periods_in(index: Index, stretch: Stretch, wanted: Edition) -> List<Period> fails Damaged {
@@ -101,8 +101,8 @@ fn periods_in(index: Index, stretch: Stretch, wanted: Edition) -> List<Period> f
     }
   }
 
-  earlier = stretch.eras.filter(era => era.origin.edition <= wanted)
-  later = stretch.eras.filter(era => era.origin.edition > wanted)
+  count = stretch.eras.partition_point(era => era.origin.edition <= wanted)
+  (earlier, later) = (stretch.eras[..count], stretch.eras[count..])
   trace_eras(index, earlier, wanted, :forward) + trace_eras(index, later.reversed(), wanted, :back)
 }
 
@@ -115,14 +115,17 @@ fn stretches_of(index: Index, name: NameId) -> List<Stretch> fails Damaged {
 
   var stretches = List<Stretch>()
   eras = eras_of(index, name)
-  for done, era in eras {
+  spec all = eras
+  for done, era in take eras {
     invariant every year: Year {
-      if is_in_era(eras[..done], year) {
+      if is_in_era(all[..done], year) {
         any stretch in stretches { is_in_era(stretch.eras, year) }
       }
     }
 
-    if edit stretches.last() is some(last) and not begins_stretch(index, eras[done - 1], era) {
+    if edit stretches.last() is some(last)
+        and last.eras.last() is some(previous)
+        and not begins_stretch(index, previous, era) {
       last.years = last.years.joined(era.years)
       last.eras.push(era)
     } else {
