@@ -40,6 +40,8 @@ spec fn is_in_era(eras: [Era], year: Year) -> Bool {
 type Stretch { years: Years, eras: List<Era> }
   claim every era in @eras { @years.covers(era.years) }
 
+fn Stretch.is_asked_about(self, asked: [Years]) -> Bool { asked.any(years => years.meets(@years)) }
+
 // Whether it's one of the name's periods. No label has any part in that.
 pub spec fn is_period_of(index: Index, name: NameId, wanted: Edition, period: Period) -> Bool {
   stretches_of(index, name) returns stretches and any stretch in stretches {
@@ -55,11 +57,15 @@ pub spec fn are_periods_for(
   periods: [Period],
   years: Years,
 ) -> Bool {
-  (every period in periods { is_period_of(index, name, wanted, period) }) and every period: Period {
-    if is_period_of(index, name, wanted, period) and years.meets(period.years) {
-      periods.has(period)
+  (every period in periods { is_period_of(index, name, wanted, period) })
+    and stretches_of(index, name) returns stretches
+    and every stretch in stretches {
+      if periods_in(index, stretch, wanted) returns found {
+        every period in found {
+          if years.meets(period.years) { periods.has(period) }
+        }
+      }
     }
-  }
 }
 
 // Returns at least the periods of the years that are asked about, in no particular order.
@@ -83,9 +89,22 @@ pub fn periods_of(index: Index, name: NameId, asked: [Years], wanted: Edition) -
     every period in result { lineage.are_accepted(index, period.names, wanted) }
   }
 
-  var stretches = stretches_of(index, name)
-  stretches.retain(stretch => asked.any(years => years.meets(stretch.years)))
-  stretches.flat_map(stretch => periods_in(index, stretch, wanted))
+  var periods = List<Period>()
+  stretches = stretches_of(index, name)
+  for done, stretch in stretches {
+    invariant every period in periods { is_period_of(index, name, wanted, period) }
+    invariant every period in periods { lineage.are_accepted(index, period.names, wanted) }
+    invariant every each in stretches[..done] {
+      if each.is_asked_about(asked) {
+        periods_in(index, each, wanted) returns found
+          and every period in found { periods.has(period) }
+      }
+    }
+
+    if stretch.is_asked_about(asked) { periods.append(periods_in(index, stretch, wanted)) }
+  }
+
+  periods
 }
 
 fn periods_in(index: Index, stretch: Stretch, wanted: Edition) -> List<Period> fails Damaged {
