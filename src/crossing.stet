@@ -234,7 +234,7 @@ pub fn ties_left_out(
   match direction {
     :forward => lineage.names_left_out(index, species, revision)
     :back => lineage.names_taken(index, species, revision.later)
-      .filter(name => { index.leaves_out(name, revision.earlier) })
+      .filter(name => index.leaves_out(name, revision.earlier))
   }
 }
 

@@ -17,8 +17,8 @@ pub data Holder { species: NameId, edition: Edition }
 pub data HeldName { name: NameId, last_listed: Edition }
 
 // The dormant names of each holder that's been worked out so far. Without this, a trace would read
-// back to the first edition from every edition on its way. `heirs` has those that take a look at
-// all of a holder's names, since each of those names may ask.
+// back to the first edition from every edition on its way. `heirs` remembers each heir that took a
+// search of all its holder's names, or the search would be repeated for every one of them.
 pub type Dormancy { known: Map<Holder, List<HeldName>>, heirs: Map<Holder, NameId?> }
 
 // Whether each name stood for one species alone, in the edition that's given for it.

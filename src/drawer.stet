@@ -57,6 +57,21 @@ fn timelines_for(index: Index, questions: [Question], wanted: Edition) -> Map<Na
     }
   }
 
+  // No year of any label is passed over.
+  claim if succeeds {
+    every question in questions {
+      if question is :traceable(found, years) {
+        every name in found {
+          every year: Year {
+            if (years else all_years).has(year) {
+              result.has(name) and timeline.has_year(result[name], year)
+            }
+          }
+        }
+      }
+    }
+  }
+
   asked = years_asked(questions)
   Map.of_pairs(
     parallel.map(

@@ -407,19 +407,16 @@ fn Trace.tie_revived_names(
 
   revivals.append(revivals_of(index, @names, revision))
 
-  // Such a name is never a species' only tie.
-  var lasts = Map<Holder, Bool>()
+  // Such a name is never a species' only tie. That's found out once, however many names it had.
+  var carries_on = Map<Holder, Bool>()
   for each in revivals {
     if each.accepted != revision.later { continue }
-    if lasts.get_or_insert_by(
-      each.holder(),
-      () => has_other_tie(index, each, revivals, edit dormant),
-    ) {
-      @tie_revived_name(each)
-    }
+    counts = carries_on.get(each.holder()) else has_other_tie(index, each, revivals, edit dormant)
+    carries_on[each.holder()] = counts
+    if counts { @tie_revived_name(each) }
   }
 
-  revivals.retain(each => each.accepted != revision.later or lasts.get(each.holder()) == true)
+  revivals.retain(each => each.accepted != revision.later or carries_on.get(each.holder()) == true)
 }
 
 fn Trace.tie_revived_name(edit self, revival: Revival) {
