@@ -1,5 +1,7 @@
 # Reviews
 
+The three bugs below have since been fixed. A byte order mark in a row, a comment that ends in CR alone and a table whose lines do are now refused, and the two questions in NOTES.md are settled.
+
 ## 2027-01-08, of b26dddd
 
 ### Bugs
