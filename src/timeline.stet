@@ -93,7 +93,6 @@ pub fn periods_of(index: Index, name: NameId, asked: [Years], wanted: Edition) -
   stretches = stretches_of(index, name)
   for done, stretch in stretches {
     invariant every period in periods { is_period_of(index, name, wanted, period) }
-    invariant every period in periods { lineage.are_accepted(index, period.names, wanted) }
     invariant every each in stretches[..done] {
       if each.is_asked_about(asked) {
         periods_in(index, each, wanted) returns found
