@@ -176,12 +176,14 @@ pub fn successors(index: Index, species: NameId, revision: Revision) -> Set<Name
       if has_one_meaning(index, each, revision.earlier) {
         has_meanings(index, found, each, revision.later)
       } else {
-        revived.has(each) or not is_accepted(index, each, revision.later)
+        found.has(each) or revived.has(each) or not is_accepted(index, each, revision.later)
       }
     }
 
+    meanings = accepted_for(index, name, revision.later)
+    if meanings.all(later => found.has(later)) { continue }
     if accepted_for(index, name, revision.earlier).size == 1 {
-      found.extend(accepted_for(index, name, revision.later))
+      found.extend(meanings)
     } else if accepts(index, name, revision.later) {
       revived.push(name)
     }

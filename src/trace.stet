@@ -536,7 +536,7 @@ fn Trace.cross(edit self, index: Index, revision: Revision, direction: Direction
   }
 
   // An edition that says nothing of a name doesn't cut the tie that it made.
-  var left_out = newly_left_out(index, @names, revision, direction)
+  var left_out = newly_left_out(index, @names, reached, revision, direction)
   for name, step in @left_out {
     invariant (old self).is_followed_by(index, @steps, reached, revision, direction)
     invariant every was in @names { has_neighbors(index, reached, was, revision, direction) }
@@ -563,6 +563,7 @@ fn Trace.cross(edit self, index: Index, revision: Revision, direction: Direction
 fn newly_left_out(
   index: Index,
   names: Set<NameId>,
+  reached: Set<NameId>,
   revision: Revision,
   direction: Direction,
 ) -> LeftOut fails Damaged {
@@ -574,6 +575,8 @@ fn newly_left_out(
   edition = direction.start_of(revision)
   var left_out = Map<NameId, Step>()
   for species in names {
+    // Most species carry on, and have no other name.
+    if reached.has(species) and index.links_to(species, edition).is_empty() { continue }
     for name in crossing.ties_left_out(index, species, revision, direction) {
       left_out[name] = Step { edition, name: species, change: :tied, names: [name] }
     }
