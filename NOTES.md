@@ -2,18 +2,15 @@
 
 ## Rules that must always hold
 1. An edition comes back byte for byte as it was supplied.
-2. A species that was split gives every successor, and is marked for a curator, also when a successor is a divided name that's accepted again.
-3. An answer that isn't marked for a curator is exactly one name, which the edition asked for accepts.
+2. A species that was split gives every successor, even one that's a divided name accepted again, and is marked for a curator.
+3. An answer that needs no curator is exactly one name, which the edition asked for accepts. A drawer clears a label only if `trace` gives all its readings that name in every year allowed, with no mark but `unlisted`, and gives one of them no mark in any of those years. A label with one reading is then always cleared. It's `same` if its only reading is the answer, and otherwise `changed`.
 4. The same name from two authors is never taken for one name.
 5. Each word, name and link is stored once, and a link that doesn't change takes no more entries.
 6. A damaged index is refused, and a pack that's refused leaves the old index as it was. One that's killed or meets a failing disk leaves the old index or the whole new one.
 7. If a synonym stands for the same one species in two editions running, and is then left out of the second, no forward trace of another name loses an answer or becomes unmarked.
 8. A label with an outdated name gets the same names as a label from the last edition before it that accepted the name, and is marked whenever that one is.
 9. Every label in a drawer comes out once, in order and unchanged, and its answer doesn't depend on the other labels.
-10. A label is `same` or `changed` only if `trace` gives all its readings the same one answer for every year allowed, with no mark but `unlisted`, and gives at least one of them no mark in any of those years.
-11. A label that's cleared has exactly one name for its answer, which the edition asked for accepts.
-12. A label with one reading, which `trace` gives the same one answer, unmarked, for every year allowed, is always cleared: it's `same` if that's the reading, and otherwise `changed`. One that's cleared with several readings is always `changed`.
-13. A divided name's ties never clear a label that would go to a curator without them.
+10. A divided name's ties never clear a label that would go to a curator without them.
 
 ## Other rules
 - Except where `drawer` reads a label, names and authors are compared byte for byte, so case, accents and parentheses all count. Only an ASCII space is a space: a no-break space is taken as part of a word. Every name needs an author, even if that's `Anon.`.
