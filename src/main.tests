@@ -10,12 +10,25 @@ fn second() -> Text {
   edition(1930, "Gg; Gg_b in Gg; Gg_c in Gg; Gg_a synonym-of Gg_b; Gg_a synonym-of Gg_c")
 }
 
-// The machine starts with two editions, and an index of just the first.
-fn with_tool(scene: fn()) {
-  scenarios.run(main, autostart: false, files: [("1900", first()), ("1930", second())], () => {
-    write_file("index", index_file([first()]))
+// The machine starts with these editions packed in the file "index".
+fn with_index(editions: [Text], scene: fn()) {
+  scenarios.run(main, autostart: false, () => {
+    files = List.filled_by(editions.size, number => "edition{number}")
+    for number, file in files { write_file(file, editions[number]) }
+    expect run_command("pack {files.join(" ")} -o index") == CommandResult {}
     scene()
   })
+}
+
+// Answers this table of labels from that index.
+fn run_drawer(labels: Str, options: Str = "") -> CommandResult {
+  write_file("labels", labels)
+  run_command("drawer index labels {options}")
+}
+
+fn write_editions() {
+  write_file("1900", first())
+  write_file("1930", second())
 }
 
 fn refusal(message: Str) -> CommandResult {
@@ -23,7 +36,8 @@ fn refusal(message: Str) -> CommandResult {
 }
 
 test "editions are packed, counted and listed" with scenarios {
-  with_tool(() => {
+  with_index([first()], () => {
+    write_editions()
     expect run_command("pack 1900 1930 -o new") == CommandResult {}
     expect run_command("list new 1900") == CommandResult { stdout: first() }
     expect run_command("list new 1930") == CommandResult { stdout: second() }
@@ -43,7 +57,8 @@ test "editions are packed, counted and listed" with scenarios {
 }
 
 test "a pack that's refused says where, and leaves the old index" with scenarios {
-  with_tool(() => {
+  with_index([first()], () => {
+    write_editions()
     write_file("bad", edition(1950, "Gg; Gg_a in Hh"))
     expect run_command("pack 1930 bad -o index")
       == refusal("bad:3: the name that's linked to isn't accepted in this edition")
@@ -69,7 +84,7 @@ test "an edition is refused if an unseen character would hide one row of a split
       "the comment has a CR inside it; end each line with LF or CRLF",
     ),
   )
-  with_tool(() => {
+  with_index([first()], () => {
     write_file("first", "\u{FEFF}edition 1900\r\n# As saved.\r\nVulpina rufa\tMarsh, 1871\r\n")
     write_file("export", "edition 1910\n{unseen}{split}")
     expect run_command("pack first export -o index") == refusal("export:2: {message}")
@@ -77,7 +92,8 @@ test "an edition is refused if an unseen character would hide one row of a split
 }
 
 test "a pack never replaces an edition" with scenarios {
-  with_tool(() => {
+  with_index([first()], () => {
+    write_editions()
     expect run_command("pack -o 1900 {each("1900", "1930")}")
       == refusal("1900 isn't an index, so it won't be replaced")
     expect read_file("1900") == first()
@@ -85,7 +101,8 @@ test "a pack never replaces an edition" with scenarios {
 }
 
 test "a pack may replace an empty file, and info counts a link that came back" with scenarios {
-  with_tool(() => {
+  with_index([first()], () => {
+    write_editions()
     write_file("empty", "")
     write_file("1960", edition(1960, "Gg; Gg_a in Gg"))
     expect run_command("pack 1900 1930 1960 -o empty") == CommandResult {}
@@ -94,7 +111,8 @@ test "a pack may replace an empty file, and info counts a link that came back" w
 }
 
 test "a bad index, year or command line is refused" with scenarios {
-  with_tool(() => {
+  with_index([first()], () => {
+    write_editions()
     write_file("cut", index_file([first()])[..100])
     expect run_command("list cut 1900") == refusal("cut is damaged; pack the editions again")
     expect run_command("list 1900 1900") == refusal("1900 isn't an index")
@@ -106,7 +124,10 @@ test "a bad index, year or command line is refused" with scenarios {
 }
 
 test "whatever fails during a pack, the index is the old one or the new one" with scenarios {
-  with_tool(() => check_all_or_nothing("pack 1900 1930 -o index", reads: ["info index"]))
+  with_index([first()], () => {
+    write_editions()
+    check_all_or_nothing("pack 1900 1930 -o index", reads: ["info index"])
+  })
 }
 
 table Concurrent | arguments: Str {
@@ -117,23 +138,21 @@ table Concurrent | arguments: Str {
 
 test "two commands at once act as if one ran after the other" (one: Concurrent, other: Concurrent)
     with scenarios {
-  with_tool(() => check_concurrent(one.arguments, other.arguments, reads: ["info index"]))
-}
-
-const foxes = embed "../examples/"
-
-// The machine starts with an index of the editions in examples/.
-fn with_foxes(scene: fn()) {
-  scenarios.run(main, autostart: false, () => {
-    write_file("foxes", index_file(foxes.map(((_, text)) => text.utf8_lossy())))
-    scene()
+  with_index([first()], () => {
+    write_editions()
+    check_concurrent(one.arguments, other.arguments, reads: ["info index"])
   })
 }
 
+const examples = embed "../examples/"
+
+// The editions in examples/.
+fn foxes() -> List<Text> { examples.map(((_, text)) => text.utf8_lossy()) }
+
 test "a label with one answer is traced to the newest edition, or the one asked for"
     with scenarios {
-  with_foxes(() => {
-    expect run_command("trace foxes 'Vulpina nivea' 1912") == CommandResult {
+  with_index(foxes(), () => {
+    expect run_command("trace index 'Vulpina nivea' 1912") == CommandResult {
       stdout: """
         Vulpina nivea Oakes, 1888, on a label of 1912
           1905  Vulpina nivea Oakes, 1888 is accepted
@@ -144,7 +163,7 @@ test "a label with one answer is traced to the newest edition, or the one asked 
         """,
     }
 
-    expect run_command("trace foxes 'Vulpina borealis' 2020 --to 1905") == CommandResult {
+    expect run_command("trace index 'Vulpina borealis' 2020 --to 1905") == CommandResult {
       stdout: """
         Vulpina borealis Ibsen, 1961, on a label of 2020
           2000  Vulpina borealis Ibsen, 1961 is accepted
@@ -159,8 +178,8 @@ test "a label with one answer is traced to the newest edition, or the one asked 
 }
 
 test "a split gives every successor, a mark and exit code 3" with scenarios {
-  with_foxes(() => {
-    expect run_command("trace foxes 'Canella rufa' 1912") == CommandResult {
+  with_index(foxes(), () => {
+    expect run_command("trace index 'Canella rufa' 1912") == CommandResult {
       exit_code: 3,
       stdout: """
         Canella rufa Marsh, 1871, on a label of 1912
@@ -179,8 +198,8 @@ test "a split gives every successor, a mark and exit code 3" with scenarios {
 
 test "going back through a merger gives each species, and a mark that calls it a merger"
     with scenarios {
-  with_foxes(() => {
-    expect run_command("trace foxes 'Vulpina alba' 1970 --to 1905") == CommandResult {
+  with_index(foxes(), () => {
+    expect run_command("trace index 'Vulpina alba' 1970 --to 1905") == CommandResult {
       exit_code: 3,
       stdout: """
         Vulpina alba Holt, 1850, on a label of 1970
@@ -212,8 +231,8 @@ test "a label with no author is traced once for each author of its name" with sc
       Vulpina quilli Adair, 1928  [Fenridae > Vulpina]
 
     """
-  with_foxes(() => {
-    command = "trace foxes 'Vulpina minor' 1930 --to 1965"
+  with_index(foxes(), () => {
+    command = "trace index 'Vulpina minor' 1930 --to 1965"
     expect run_command("{command} --author 'Holt, 1850'") == CommandResult { stdout: holt }
     expect run_command("{command} --author 'Quill, 1899'") == CommandResult { stdout: quill }
     expect run_command(command) == CommandResult {
@@ -224,8 +243,8 @@ test "a label with no author is traced once for each author of its name" with sc
 }
 
 test "a name that the checklist lacked at either end is marked" with scenarios {
-  with_foxes(() => {
-    expect run_command("trace foxes Fenridae 1890 --to 1905") == CommandResult {
+  with_index(foxes(), () => {
+    expect run_command("trace index Fenridae 1890 --to 1905") == CommandResult {
       exit_code: 3,
       stdout: """
         Fenridae Holt, 1850, on a label of 1890
@@ -255,10 +274,9 @@ test "a name that the checklist lacked at either end is marked" with scenarios {
 
 test "a name that the earlier edition divides leads back to its species, though they're dropped"
     with scenarios {
-  with_foxes(() => {
-    divided = edition(1900, "Bb; Cc; Aa synonym-of Bb; Aa synonym-of Cc")
-    write_file("restored", index_file([divided, edition(1910, "Aa")]))
-    expect run_command("trace restored Aa 1910 --to 1900") == CommandResult {
+  divided = edition(1900, "Bb; Cc; Aa synonym-of Bb; Aa synonym-of Cc")
+  with_index([divided, edition(1910, "Aa")], () => {
+    expect run_command("trace index Aa 1910 --to 1900") == CommandResult {
       exit_code: 3,
       stdout: """
         Aa Holt, on a label of 1910
@@ -275,14 +293,14 @@ test "a name that the earlier edition divides leads back to its species, though 
 }
 
 test "an unknown name, author or edition is refused" with scenarios {
-  with_foxes(() => {
-    expect run_command("trace foxes 'Canella alba' 1912")
+  with_index(foxes(), () => {
+    expect run_command("trace index 'Canella alba' 1912")
       == refusal("no edition has the name Canella alba")
     stray = each("Vulpina ", " Vulpina", "Vulpina alba ", "Vulpina  alba")
-    expect run_command("trace foxes '{stray}' 1912") == refusal("no edition has the name {stray}")
-    expect run_command("trace foxes 'Vulpina minor' 1912 --author Holt")
+    expect run_command("trace index '{stray}' 1912") == refusal("no edition has the name {stray}")
+    expect run_command("trace index 'Vulpina minor' 1912 --author Holt")
       == refusal("no edition has Vulpina minor by Holt, only by Holt, 1850; Quill, 1899")
-    expect run_command("trace foxes Vulpina 1912 --to 1950")
+    expect run_command("trace index Vulpina 1912 --to 1950")
       == refusal("there's no edition of 1950; the index has 1905, 1930, 1965, 2000")
   })
 }
@@ -333,18 +351,10 @@ const gapped_editions: List<Text> = [
     """,
 ]
 
-fn with_gaps(scene: fn()) {
-  scenarios.run(main, autostart: false, () => {
-    for number, text in gapped_editions { write_file("{number}", text) }
-    expect run_command("pack 0 1 2 -o gaps") == CommandResult {}
-    scene()
-  })
-}
-
 test "a split is found by a synonym that was last printed before the trace met its species"
     with scenarios {
-  with_gaps(() => {
-    expect run_command("trace gaps 'Vulpina alba' 1912") == CommandResult {
+  with_index(gapped_editions, () => {
+    expect run_command("trace index 'Vulpina alba' 1912") == CommandResult {
       exit_code: 3,
       stdout: """
         Vulpina alba Holt, 1850, on a label of 1912
@@ -359,7 +369,7 @@ test "a split is found by a synonym that was last printed before the trace met i
         """,
     }
 
-    expect run_command("trace gaps 'Vulpina cana' 1905") == CommandResult {
+    expect run_command("trace index 'Vulpina cana' 1905") == CommandResult {
       exit_code: 3,
       stdout: """
         Vulpina cana Reed, 1860, on a label of 1905
@@ -375,7 +385,7 @@ test "a split is found by a synonym that was last printed before the trace met i
         """,
     }
 
-    expect run_command("trace gaps 'Vulpina rufa' 1912") == CommandResult {
+    expect run_command("trace index 'Vulpina rufa' 1912") == CommandResult {
       exit_code: 3,
       stdout: """
         Vulpina rufa (Marsh, 1871), on a label of 1912
@@ -393,8 +403,8 @@ test "a split is found by a synonym that was last printed before the trace met i
 }
 
 test "a synonym that's left out doesn't go with a part that's moved away" with scenarios {
-  with_gaps(() => {
-    expect run_command("trace gaps 'Vulpina insularis' 1912") == CommandResult {
+  with_index(gapped_editions, () => {
+    expect run_command("trace index 'Vulpina insularis' 1912") == CommandResult {
       stdout: """
         Vulpina insularis Soto, 1908, on a label of 1912
           1910  Vulpina insularis Soto, 1908 is accepted
@@ -408,8 +418,8 @@ test "a synonym that's left out doesn't go with a part that's moved away" with s
 
 test "a label with an outdated name is traced from the last edition that accepted it"
     with scenarios {
-  with_gaps(() => {
-    expect run_command("trace gaps 'Canella grisea' 1912") == CommandResult {
+  with_index(gapped_editions, () => {
+    expect run_command("trace index 'Canella grisea' 1912") == CommandResult {
       exit_code: 3,
       stdout: """
         Canella grisea Marsh, 1871, on a label of 1912
@@ -423,7 +433,7 @@ test "a label with an outdated name is traced from the last edition that accepte
         """,
     }
 
-    expect run_command("trace gaps 'Vulpina cana' 1912 --to 1900") == CommandResult {
+    expect run_command("trace index 'Vulpina cana' 1912 --to 1900") == CommandResult {
       stdout: """
         Vulpina cana Reed, 1860, on a label of 1912
           1900  Vulpina cana Reed, 1860 is accepted
@@ -433,7 +443,7 @@ test "a label with an outdated name is traced from the last edition that accepte
         """,
     }
 
-    expect run_command("trace gaps 'Canella grisea' 1925 --to 1900") == CommandResult {
+    expect run_command("trace index 'Canella grisea' 1925 --to 1900") == CommandResult {
       exit_code: 3,
       stdout: """
         Canella grisea Marsh, 1871, on a label of 1925
@@ -447,16 +457,12 @@ test "a label with an outdated name is traced from the last edition that accepte
   })
 }
 
-// The machine starts with a table of labels, and an index of the foxes and a second genus.
-fn with_labels(labels: Str, scene: fn()) {
+// Those editions, with a second genus that has the same initial.
+fn foxes_and_wasps() -> List<Text> {
   vespa = "Vespa alba\tMarshall, 1871\nVespa gilva\tMarsh, 1871\nVespa gilva\t(Marsh, 1871)\n"
-  var editions = foxes.map(((_, text)) => text.utf8_lossy() + vespa)
+  var editions = foxes().map(text => text + vespa)
   editions[0].add("Vespa dubia\tOakes, 1888\n")
-  scenarios.run(main, autostart: false, () => {
-    write_file("fen", index_file(editions))
-    write_file("labels", labels)
-    scene()
-  })
+  editions
 }
 
 test "a drawer of clear labels is answered as they're written, with exit code 0" with scenarios {
@@ -469,8 +475,8 @@ test "a drawer of clear labels is answered as they're written, with exit code 0"
     F1\tVulpina alba\tHolt, 1850\t1912
 
     """
-  with_labels(labels, () => {
-    expect run_command("drawer fen labels") == CommandResult {
+  with_index(foxes_and_wasps(), () => {
+    expect run_drawer(labels) == CommandResult {
       exit_code: 0,
       stdout: """
         status\tanswer\tread as\tnotes\tnumber\tname\tauthor\tyear
@@ -501,8 +507,8 @@ test "a label gets every reading that fits, or is unknown" with scenarios {
     Vespa dubia\t\t1912
 
     """
-  with_labels(labels, () => {
-    expect run_command("drawer fen labels") == CommandResult {
+  with_index(foxes_and_wasps(), () => {
+    expect run_drawer(labels) == CommandResult {
       exit_code: 3,
       stdout: """
         status\tanswer\tread as\tnotes\tname\tauthor\tyear
@@ -536,8 +542,8 @@ test "a label is traced for every year of its range, or of its listings if it ha
     Vulpina nivea\t\t 1905-9999\u{20}
 
     """
-  with_labels(labels, () => {
-    expect run_command("drawer fen labels") == CommandResult {
+  with_index(foxes_and_wasps(), () => {
+    expect run_drawer(labels) == CommandResult {
       exit_code: 3,
       stdout: """
         status\tanswer\tread as\tnotes\tname\tauthor\tyear
@@ -564,8 +570,8 @@ test "a drawer is traced back to the edition asked for" with scenarios {
     V. borealis\t
 
     """
-  with_labels(labels, () => {
-    expect run_command("drawer fen labels --to 1905") == CommandResult {
+  with_index(foxes_and_wasps(), () => {
+    expect run_drawer(labels, "--to 1905") == CommandResult {
       exit_code: 3,
       stdout: """
         status\tanswer\tread as\tnotes\tname\tyear
@@ -592,8 +598,8 @@ test "a spreadsheet's rows come out unchanged, and a bad one doesn't stop the re
     \r
     1912\t# 7\tcanella
     """
-  with_labels(labels, () => {
-    expect run_command("drawer fen labels") == CommandResult {
+  with_index(foxes_and_wasps(), () => {
+    expect run_drawer(labels) == CommandResult {
       exit_code: 3,
       stdout: """
         status\tanswer\tread as\tnotes\tYear\tPlace\tNAME
@@ -611,8 +617,9 @@ test "a spreadsheet's rows come out unchanged, and a bad one doesn't stop the re
 }
 
 test "a drawer with no labels is clear" with scenarios {
-  with_labels("name\tyear", () => {
-    expect run_command("drawer fen labels") == CommandResult {
+  labels = "name\tyear"
+  with_index(foxes_and_wasps(), () => {
+    expect run_drawer(labels) == CommandResult {
       stdout: "status\tanswer\tread as\tnotes\tname\tyear\n",
       stderr: "same 0, changed 0, curator 0, unknown 0, bad 0\n",
     }
@@ -620,31 +627,32 @@ test "a drawer with no labels is clear" with scenarios {
 }
 
 test "no table is printed if the header, file, index or edition can't be used" with scenarios {
-  with_labels("name\tyear\nVulpina alba\t1912\n", () => {
+  with_index(foxes_and_wasps(), () => {
+    write_file("labels", "name\tyear\nVulpina alba\t1912\n")
     write_file("headless", "name\tauthor\nVulpina alba\tHolt, 1850\n")
     write_file("twice", "name\tauthor\tyear\tAuthor\n")
-    write_file("cut", index_file([first()])[..100])
-    expect run_command("drawer fen headless") == refusal("headless has no year column")
-    expect run_command("drawer fen twice") == refusal("twice has more than one author column")
-    expect run_command("drawer fen x") == refusal("\"x\": no such file or folder")
+    write_file("cut", index_file(foxes())[..100])
+    expect run_command("drawer index headless") == refusal("headless has no year column")
+    expect run_command("drawer index twice") == refusal("twice has more than one author column")
+    expect run_command("drawer index x") == refusal("\"x\": no such file or folder")
     expect run_command("drawer labels labels") == refusal("labels isn't an index")
     expect run_command("drawer cut labels") == refusal("cut is damaged; pack the editions again")
-    expect run_command("drawer fen labels --to 1950")
+    expect run_command("drawer index labels --to 1950")
       == refusal("there's no edition of 1950; the index has 1905, 1930, 1965, 2000")
   })
 }
 
 test "a table whose lines end in CR alone is refused" with scenarios {
-  with_labels("name\tyear\tnumber\rVulpina rufa\t1902\tF1\r", () => {
-    expect run_command("drawer fen labels")
+  labels = "name\tyear\tnumber\rVulpina rufa\t1902\tF1\r"
+  with_index(foxes_and_wasps(), () => {
+    expect run_drawer(labels)
       == refusal("labels has a CR inside its row of column names; end each line with LF or CRLF")
   })
 }
 
-// The machine starts with a table of labels, and an index in which species move between two genera
-// that have the same initial.
-fn with_moves(labels: Str, scene: fn()) {
-  oldest = """
+// Species move between two genera that have the same initial.
+const moved_editions: List<Text> = [
+  """
     edition 1905
     Vespa alba\tHolt, 1852
     Vespa gilva\tQuill, 1899
@@ -653,8 +661,8 @@ fn with_moves(labels: Str, scene: fn()) {
     Vulpina alba\tHolt, 1850
     Vulpina nivea\tOakes, 1888
 
-    """
-  middle = """
+    """,
+  """
     edition 1930
     Vespa alba\tHolt, 1852
     Vespa gilva\tQuill, 1899\tsynonym-of\tVulpina gilva\t(Quill, 1899)
@@ -665,8 +673,8 @@ fn with_moves(labels: Str, scene: fn()) {
     Vulpina nivea\tOakes, 1888
     Vulpina rufa\t(Marsh, 1871)
 
-    """
-  newest = """
+    """,
+  """
     edition 1965
     Vespa alba\tHolt, 1852
     Vespa nivea\tOakes, 1890\tsynonym-of\tVulpina alba\tHolt, 1850
@@ -679,16 +687,8 @@ fn with_moves(labels: Str, scene: fn()) {
     Vulpina nivea\tOakes, 1888\tsynonym-of\tVulpina alba\tHolt, 1850
     Vulpina rufa\t(Marsh, 1871)
 
-    """
-  scenarios.run(main, autostart: false, () => {
-    write_file("1905", oldest)
-    write_file("1930", middle)
-    write_file("1965", newest)
-    write_file("labels", labels)
-    expect run_command("pack 1905 1930 1965 -o moves") == CommandResult {}
-    scene()
-  })
-}
+    """,
+]
 
 test "a label whose readings all come to one name is changed" with scenarios {
   labels = """
@@ -699,8 +699,8 @@ test "a label whose readings all come to one name is changed" with scenarios {
     F4\tVulpina rufa\tMarsh\t1940
 
     """
-  with_moves(labels, () => {
-    expect run_command("drawer moves labels") == CommandResult {
+  with_index(moved_editions, () => {
+    expect run_drawer(labels) == CommandResult {
       exit_code: 0,
       stdout: """
         status\tanswer\tread as\tnotes\tnumber\tname\tauthor\tyear
@@ -723,8 +723,8 @@ test "readings that come to several names in the edition asked for need a curato
     V. rufa\tMarsh\t1912
 
     """
-  with_moves(labels, () => {
-    expect run_command("drawer moves labels") == CommandResult {
+  with_index(moved_editions, () => {
+    expect run_drawer(labels) == CommandResult {
       exit_code: 3,
       stdout: """
         status\tanswer\tread as\tnotes\tname\tauthor\tyear
@@ -736,7 +736,7 @@ test "readings that come to several names in the edition asked for need a curato
       stderr: "same 0, changed 1, curator 2, unknown 0, bad 0\n",
     }
 
-    expect run_command("drawer moves labels --to 1930") == CommandResult {
+    expect run_drawer(labels, "--to 1930") == CommandResult {
       exit_code: 3,
       stdout: """
         status\tanswer\tread as\tnotes\tname\tauthor\tyear
@@ -760,8 +760,8 @@ test "a label isn't cleared if each of its readings is unlisted in some year" wi
     Vulpina rufa\tMarsh\t1912
 
     """
-  with_moves(labels, () => {
-    expect run_command("drawer moves labels") == CommandResult {
+  with_index(moved_editions, () => {
+    expect run_drawer(labels) == CommandResult {
       exit_code: 3,
       stdout: """
         status\tanswer\tread as\tnotes\tname\tauthor\tyear
@@ -785,8 +785,8 @@ test "readings may come to one name going back" with scenarios {
     V. nivea\tOakes\t1912
 
     """
-  with_moves(labels, () => {
-    expect run_command("drawer moves labels --to 1905") == CommandResult {
+  with_index(moved_editions, () => {
+    expect run_drawer(labels, "--to 1905") == CommandResult {
       exit_code: 3,
       stdout: """
         status\tanswer\tread as\tnotes\tname\tauthor\tyear
@@ -883,18 +883,9 @@ const divided_editions: List<Text> = [
     """,
 ]
 
-fn with_divisions(labels: Str, scene: fn()) {
-  scenarios.run(main, autostart: false, () => {
-    for number, text in divided_editions { write_file("{number}", text) }
-    write_file("labels", labels)
-    expect run_command("pack 0 1 2 3 -o divided") == CommandResult {}
-    scene()
-  })
-}
-
 test "a divided name that's accepted again is a split of each species that had it" with scenarios {
-  with_divisions("", () => {
-    expect run_command("trace divided 'Vulpina alba' 1912") == CommandResult {
+  with_index(divided_editions, () => {
+    expect run_command("trace index 'Vulpina alba' 1912") == CommandResult {
       exit_code: 3,
       stdout: """
         Vulpina alba Holt, 1850, on a label of 1912
@@ -924,8 +915,8 @@ test "a drawer finds a divided name that's accepted again, with its parts or aft
     Mus niger\t1912
 
     """
-  with_divisions(labels, () => {
-    expect run_command("drawer divided labels") == CommandResult {
+  with_index(divided_editions, () => {
+    expect run_drawer(labels) == CommandResult {
       exit_code: 3,
       stdout: """
         status\tanswer\tread as\tnotes\tname\tyear
@@ -953,8 +944,8 @@ test "going back, a name and its parts lead to each species that it was divided 
     Vulpina alba\t1922
 
     """
-  with_divisions(labels, () => {
-    expect run_command("drawer divided labels --to 1910") == CommandResult {
+  with_index(divided_editions, () => {
+    expect run_drawer(labels, "--to 1910") == CommandResult {
       exit_code: 3,
       stdout: """
         status\tanswer\tread as\tnotes\tname\tyear
@@ -975,8 +966,8 @@ test "a species that's dropped doesn't carry on by a divided name" with scenario
     Vespa gilva\t1912
 
     """
-  with_divisions(labels, () => {
-    expect run_command("drawer divided labels --to 1920") == CommandResult {
+  with_index(divided_editions, () => {
+    expect run_drawer(labels, "--to 1920") == CommandResult {
       exit_code: 3,
       stdout: """
         status\tanswer\tread as\tnotes\tname\tyear
