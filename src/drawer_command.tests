@@ -1,6 +1,6 @@
 // Runs the `drawer` command on a simulated machine.
 import server/scenarios { CommandResult, run_command, write_file }
-import ./histories { divided_editions, foxes, foxes_and_wasps, moved_editions }
+import ./histories { divided_editions, foxes, foxes_and_wasps, moved_editions, resplit_editions }
 import ./main { refusal, with_index }
 import ./samples { index_file }
 
@@ -346,6 +346,35 @@ test "a spreadsheet's rows come out unchanged, and a bad one doesn't stop the re
 
         """,
       stderr: "same 0, changed 2, curator 0, unknown 1, bad 3\n",
+    }
+  })
+}
+
+// These are among the limits in README.md.
+test "an odd heading, a future year, no year and a zero-width space are taken as they stand"
+    with scenarios {
+  labels = """
+    name\tauthority\tyear
+    Vulpina alba\tMarsh\t1922
+    Vulpina alba\tHolt\t9120
+    Vulpina montana\t\t
+    Vulpina montana\t\t1915
+    \u{200B}Vulpina alba\t\t1922
+
+    """
+  with_index(resplit_editions, () => {
+    expect run_drawer(labels) == CommandResult {
+      exit_code: 3,
+      stdout: """
+        status\tanswer\tread as\tnotes\tname\tauthority\tyear
+        same\tVulpina alba Holt, 1850\tVulpina alba Holt, 1850\t\tVulpina alba\tMarsh\t1922
+        same\tVulpina alba Holt, 1850\tVulpina alba Holt, 1850\t\tVulpina alba\tHolt\t9120
+        same\tVulpina montana Ibsen, 1919\tVulpina montana Ibsen, 1919\t\tVulpina montana\t\t
+        curator\tVulpina montana Ibsen, 1919\tVulpina montana Ibsen, 1919\tunlisted\tVulpina montana\t\t1915
+        unknown\t\t\tno such name\t\u{200B}Vulpina alba\t\t1922
+
+        """,
+      stderr: "same 3, changed 0, curator 1, unknown 1, bad 0\n",
     }
   })
 }

@@ -181,3 +181,45 @@ pub const divided_editions: List<Text> = [
 
     """,
 ]
+
+// One name is divided, left out and accepted, and one species is split twice. The edition of 1910
+// is as a spreadsheet saves it.
+pub const resplit_editions: List<Text> = [
+  """
+    edition 1900
+    Vulpina\tHolt, 1850
+    Vulpina alba\tHolt, 1850\tin\tVulpina\tHolt, 1850
+    Vulpina nivea\tOakes, 1888\tin\tVulpina\tHolt, 1850
+    Vulpina rufa\tMarsh, 1871\tsynonym-of\tVulpina alba\tHolt, 1850
+    Vulpina rufa\tMarsh, 1871\tsynonym-of\tVulpina nivea\tOakes, 1888
+    Vulpina minor\tHolt, 1850\tin\tVulpina\tHolt, 1850
+    Vulpina minor\tQuill, 1899\tin\tVulpina\tHolt, 1850
+
+    """,
+  """
+    \u{FEFF}edition 1910\r
+    # As saved.\r
+    \r
+    Vulpina\tHolt, 1850\r
+    Vulpina alba\tHolt, 1850\tin\tVulpina\tHolt, 1850\r
+    Vulpina nivea\tOakes, 1888\tin\tVulpina\tHolt, 1850\r
+    Vulpina minor\tHolt, 1850\tin\tVulpina\tHolt, 1850\r
+    Vulpina quilli\tAdair, 1908\tin\tVulpina\tHolt, 1850\r
+    Vulpina minor\tQuill, 1899\tsynonym-of\tVulpina quilli\tAdair, 1908\r
+    Vulpina insularis\tSoto, 1908\tin\tVulpina\tHolt, 1850\r
+    Vulpina minor\tHolt, 1850\tpartly\tVulpina insularis\tSoto, 1908
+    """,
+  """
+    edition 1920
+    Vulpina\tHolt, 1850
+    Vulpina alba\tHolt, 1850\tin\tVulpina\tHolt, 1850
+    Vulpina nivea\tOakes, 1888\tin\tVulpina\tHolt, 1850
+    Vulpina rufa\tMarsh, 1871\tin\tVulpina\tHolt, 1850
+    Vulpina minor\tHolt, 1850\tin\tVulpina\tHolt, 1850
+    Vulpina quilli\tAdair, 1908\tin\tVulpina\tHolt, 1850
+    Vulpina insularis\tSoto, 1908\tsynonym-of\tVulpina minor\tHolt, 1850
+    Vulpina montana\tIbsen, 1919\tin\tVulpina\tHolt, 1850
+    Vulpina minor\tHolt, 1850\tpartly\tVulpina montana\tIbsen, 1919
+
+    """,
+]

@@ -3,6 +3,7 @@
 import server/scenarios {
   CommandResult, check_all_or_nothing, check_concurrent, read_file, run_command, write_file,
 }
+import ./histories { resplit_editions }
 import ./samples { edition, index_file }
 
 fn first() -> Text { edition(1900, "Gg; Gg_a in Gg") + "# the end" }
@@ -51,6 +52,28 @@ test "editions are packed, counted and listed" with scenarios {
   })
 }
 
+test "an edition that a spreadsheet saved is listed as it was, and only its rows are counted"
+    with scenarios {
+  with_index(resplit_editions, () => {
+    expect run_command("list index 1910") == CommandResult { stdout: resplit_editions[1] }
+    expect run_command("info index") == CommandResult {
+      stdout: """
+        edition 1900: 7 rows
+        edition 1910: 8 rows
+        edition 1920: 9 rows
+        genus words: 1
+        species words: 7
+        authors: 7
+        names: 9
+        links: 15
+        returns of a lapsed link: 0
+        jumps in row order: 6
+
+        """,
+    }
+  })
+}
+
 test "a pack that's refused says where, and leaves the old index" with scenarios {
   with_index([first()], () => {
     write_editions()
@@ -90,6 +113,9 @@ test "a pack never replaces an edition" with scenarios {
   with_index([first()], () => {
     write_editions()
     expect run_command("pack -o 1900 {each("1900", "1930")}")
+      == refusal("1900 isn't an index, so it won't be replaced")
+    write_file("1960", edition(1960, "Gg"))
+    expect run_command("pack 1930 1960 -o 1900")
       == refusal("1900 isn't an index, so it won't be replaced")
     expect read_file("1900") == first()
   })

@@ -1,6 +1,6 @@
 // Runs the `trace` command on a simulated machine.
 import server/scenarios { CommandResult, run_command, write_file }
-import ./histories { divided_editions, foxes, gapped_editions }
+import ./histories { divided_editions, foxes, gapped_editions, resplit_editions }
 import ./main { refusal, with_index }
 import ./samples { edition, index_file }
 
@@ -94,6 +94,50 @@ test "a label with no author is traced once for each author of its name" with sc
       exit_code: 3,
       stdout: "{holt}\n{quill}\nCURATOR: 2 authors have used this name; choose one with --author\n",
     }
+  })
+}
+
+test "a second split has its step, but no mark if no more names fit than before" with scenarios {
+  with_index(resplit_editions, () => {
+    expect run_command("trace index 'Vulpina minor' 1902") == CommandResult {
+      exit_code: 3,
+      stdout: """
+        Vulpina minor Holt, 1850, on a label of 1902
+          1900  Vulpina minor Holt, 1850 is accepted
+          1910  Vulpina minor Holt, 1850 is split into Vulpina minor Holt, 1850; Vulpina insularis Soto, 1908
+          1920  Vulpina minor Holt, 1850 is split into Vulpina minor Holt, 1850; Vulpina montana Ibsen, 1919
+          1920  Vulpina insularis Soto, 1908 is split into Vulpina minor Holt, 1850; Vulpina montana Ibsen, 1919
+        In the 1920 edition:
+          Vulpina minor Holt, 1850  [Vulpina]
+          Vulpina montana Ibsen, 1919  [Vulpina]
+        CURATOR: the species is split in the 1910 edition
+
+        Vulpina minor Quill, 1899, on a label of 1902
+          1900  Vulpina minor Quill, 1899 is accepted
+          1910  Vulpina minor Quill, 1899 is renamed Vulpina quilli Adair, 1908
+        In the 1920 edition:
+          Vulpina quilli Adair, 1908  [Vulpina]
+
+        CURATOR: 2 authors have used this name; choose one with --author
+
+        """,
+    }
+  })
+}
+
+test "a homonym's new name leads back to just its own author's name" with scenarios {
+  with_index(resplit_editions, () => {
+    expect run_command("trace index 'Vulpina quilli' 1922 --author 'Adair, 1908' --to 1900")
+      == CommandResult {
+        stdout: """
+          Vulpina quilli Adair, 1908, on a label of 1922
+            1920  Vulpina quilli Adair, 1908 is accepted
+            1900  Vulpina quilli Adair, 1908 was called Vulpina minor Quill, 1899
+          In the 1900 edition:
+            Vulpina minor Quill, 1899  [Vulpina]
+
+          """,
+      }
   })
 }
 
@@ -244,6 +288,25 @@ test "a divided name that's accepted again is a split of each species that had i
         In the 1930 edition:
           Vulpina alba Holt, 1850
           Vulpina rufa Marsh, 1871
+        CURATOR: the species is split in the 1920 edition
+
+        """,
+    }
+  })
+}
+
+test "a divided name that's accepted after a gap has a step for its tie" with scenarios {
+  with_index(resplit_editions, () => {
+    expect run_command("trace index 'Vulpina alba' 1902") == CommandResult {
+      exit_code: 3,
+      stdout: """
+        Vulpina alba Holt, 1850, on a label of 1902
+          1900  Vulpina alba Holt, 1850 is accepted
+          1900  Vulpina alba Holt, 1850 is tied to the name Vulpina rufa Marsh, 1871
+          1920  Vulpina rufa Marsh, 1871 is listed as Vulpina rufa Marsh, 1871
+        In the 1920 edition:
+          Vulpina alba Holt, 1850  [Vulpina]
+          Vulpina rufa Marsh, 1871  [Vulpina]
         CURATOR: the species is split in the 1920 edition
 
         """,
