@@ -1,5 +1,5 @@
 import ./model { Checklist, index_of, species_for }
-import ./samples { edition, id_of, index_file }
+import ./samples { between_bars, edition, history_file, id_of, index_file }
 import ./trace
 
 fn resolved(index: Index, rows: [u8], wanted: Edition) -> Report {
@@ -154,8 +154,7 @@ test "lists are in byte order, and don't repeat two names that read alike" {
 // Returns the four cells of the label `a`, which both Holt and Marsh have used. The editions have
 // bars between them, and are those of 1900, 1901 and so on.
 fn homonym_cells(editions: Str, years: Str, wanted: Edition) -> Text {
-  rows = editions.split('|').list()
-  file = index_file(List.filled_by(rows.size, e => edition(1900 + e, rows[e])))
+  file = history_file(between_bars(editions), years_apart: 1)
   cells_of(index.open(file), "a\t\t{years}", wanted).join("|")
 }
 

@@ -1,10 +1,10 @@
-import ./samples { edition, index_file }
+import ./samples { history_file, short_form }
 
 fn sample() -> List<u8> {
-  index_file([
-    edition(1900, "Zz; Zz_b in Zz; Zz_a in Zz; Zz_a/Marsh synonym-of Zz_b"),
-    edition(1910, "Zz; Aa; Zz_b in Aa; Zz_a in Zz; Zz_a partly Zz_b"),
-    edition(1920, "Zz; Zz_b in Zz; Zz_a in Zz; Zz_a/Marsh synonym-of Zz_b"),
+  history_file([
+    "Zz; Zz_b in Zz; Zz_a in Zz; Zz_a/Marsh synonym-of Zz_b",
+    "Zz; Aa; Zz_b in Aa; Zz_a in Zz; Zz_a partly Zz_b",
+    "Zz; Zz_b in Zz; Zz_a in Zz; Zz_a/Marsh synonym-of Zz_b",
   ])
 }
 
@@ -31,11 +31,8 @@ test "a name's links are those of the edition that's asked for" {
 }
 
 test "each link holds in just the editions that had it" (had: [[Bool; 3]; 9]) {
-  editions = List.filled_by(had.size, e => {
-    edition(1900 + e, List.filled_by(3, n => if had[e][n] { "n{n}" } else { "" }).join(";"))
-  })
-
-  file = index_file(editions)
+  editions = had.map(has => List.filled_by(3, n => if has[n] { "n{n}" } else { "" }).join(";"))
+  file = history_file(editions)
   index = open(file)
   for n in 0..3 {
     names = index.names_called("n{n}", "")
@@ -99,16 +96,10 @@ fn rows_of(entries: [Entry; 9]) -> Set<Text> {
   rows
 }
 
-fn Index.short_name(self, id: NameId) -> Text {
-  var text = List<u8>()
-  @name(id).write(edit text, '/')
-  text.utf8_lossy().trim_suffix("/Holt").replace(" ", "_")
-}
-
 fn Index.short_rows(self, links: [Link]) -> List<Text> {
   rows = links.map(link => {
-    name = @short_name(link.name)
-    if link.kind == :top { name } else { "{name} {link.kind.word} {@short_name(link.target)}" }
+    name = short_form(self, link.name)
+    if link.kind == :top { name } else { "{name} {link.kind.word} {short_form(self, link.target)}" }
   })
 
   rows.sorted()
@@ -121,7 +112,7 @@ test "every lookup gives just what the editions' rows say, and nothing is stored
 ) {
   // An edition is often a repeat of an earlier one, so that links lapse and come back.
   editions = history.map(choice => rows_of(entries[choice]).keys())
-  file = index_file(List.filled_by(editions.size, e => edition(1900 + e, editions[e].join(";"))))
+  file = history_file(editions.map(rows => rows.join(";")))
   index = open(file)
   all_rows = Set.of(editions.flat_map(rows => copy rows))
   listed = tricky_names.filter(name => all_rows.any(row => row.cut(' ').0 == name))
@@ -129,10 +120,10 @@ test "every lookup gives just what the editions' rows say, and nothing is stored
     words = name.cut('/').0
     (genus, species) = words.cut('_')
     found = index.names_called(genus, (species else "").replace("_", " "))
-    expect found.map(id => index.short_name(id)).sorted()
+    expect found.map(id => short_form(index, id)).sorted()
       == listed.filter(other => other.cut('/').0 == words).sorted()
 
-    id = found.first_where(each => index.short_name(each) == name) else continue
+    id = found.first_where(each => short_form(index, each) == name) else continue
     for e, rows in editions {
       expect index.last_listing(id, Edition(e)).map(last => Int(last))
         == editions[..=e].find_last_where(had => had.any(row => row.cut(' ').0 == name))

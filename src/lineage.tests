@@ -1,8 +1,8 @@
-import ./samples { edition, id_of, index_file, short_forms }
+import ./samples { history_file, id_of, short_forms }
 
 // Returns what `a` becomes between two editions, and checks that each of those comes from `a`.
 fn successors_of_a(earlier: Str, later: Str) -> Text {
-  file = index_file([edition(1900, earlier), edition(1910, later)])
+  file = history_file([earlier, later])
   index = index.open(file)
   revision = Revision { earlier: 0, later: 1 }
   a = id_of(index, "a") else panic("the earlier edition has a")
@@ -51,7 +51,7 @@ test "a species whose name is dropped carries on by its synonym" {
 test "another author's name is no successor" { expect successors_of_a("a", "a/Marsh") == "" }
 
 test "a name's parents are those of the edition" {
-  file = index_file([edition(1900, "F; G in F; a in G"), edition(1910, "G; a in G")])
+  file = history_file(["F; G in F; a in G", "G; a in G"])
   index = index.open(file)
   expect parents(index, NameId(2), 0) == [NameId(0), NameId(1)]
   expect parents(index, NameId(2), 1) == [NameId(1)]

@@ -2,7 +2,7 @@
 // editions here are arbitrary, and needn't make sense as a history.
 import ./checklist { Year }
 import ./index { Index }
-import ./samples { edition, id_of, index_file, short_form }
+import ./samples { history_file, id_of, short_form }
 import ./span { Edition }
 import ./trace { Trace }
 
@@ -42,9 +42,7 @@ fn rows(list: Checklist) -> Text {
 }
 
 // The editions are those of 1900, 1901 and so on.
-pub fn index_of(lists: [Checklist]) -> List<u8> {
-  index_file(List.filled_by(lists.size, e => edition(1900 + e, rows(lists[e]))))
-}
+pub fn index_of(lists: [Checklist]) -> List<u8> { history_file(lists.map(rows), years_apart: 1) }
 
 pub fn species_for(list: Checklist, name: Int) -> List<Int> { those(n => leads_to(list, name, n)) }
 

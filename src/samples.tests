@@ -33,15 +33,28 @@ pub fn packed(editions: [Text]) -> Packer {
 
 pub fn index_file(editions: [Text]) -> List<u8> { encoder.encode(packed(editions)) }
 
+// Packs editions whose rows are in that short form. The first is of 1900.
+pub fn history_file(editions: [Text], years_apart: Int = 10) -> List<u8> {
+  dated_file(editions, List.filled_by(editions.size, number => 1900 + years_apart * number))
+}
+
+// The same, with a year given for each edition.
+pub fn dated_file(editions: [Text], years: [Int]) -> List<u8> {
+  index_file(List.filled_by(editions.size, number => edition(years[number], editions[number])))
+}
+
+// Returns the editions of a history that has bars between them, such as "a | b; a synonym-of b".
+pub fn between_bars(history: Str) -> List<Text> { history.split('|').map(rows => copy rows) }
+
 // Returns the number of a name that's in `edition`'s short form.
 pub fn id_of(index: Index, name: Str) -> NameId? {
   index.names_called(name.cut('/').0, "").first_where(id => short_form(index, id) == name)
 }
 
 pub fn short_form(index: Index, id: NameId) -> Text {
-  name = index.name(id)
-  words = name.genus.utf8_lossy()
-  if name.author == "Holt".bytes { words } else { "{words}/{name.author.utf8_lossy()}" }
+  var text = List<u8>()
+  index.name(id).write(edit text, '/')
+  text.utf8_lossy().trim_suffix("/Holt").replace(" ", "_")
 }
 
 // Returns the names' short forms in order, with spaces between them.

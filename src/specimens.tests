@@ -4,7 +4,7 @@ import ./checklist { Year }
 import ./crossing { Step }
 import ./index { Index }
 import ./links { NameId }
-import ./samples { edition, id_of, index_file, short_form }
+import ./samples { history_file, id_of, short_form }
 import ./span { Edition }
 import ./trace
 
@@ -92,8 +92,7 @@ fn check_specimens(revisions: [Revision]) {
     namings.push(naming)
   }
 
-  file =
-    index_file(List.filled_by(editions.size, e => edition(1900 + e, editions[e].keys().join(";"))))
+  file = history_file(editions.map(its_rows => its_rows.keys().join(";")), years_apart: 1)
   packed = index.open(file)
   for population in 0..population_count {
     for from, labeled in namings {

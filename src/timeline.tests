@@ -1,5 +1,5 @@
 import ./model { Checklist, Entry, Number, index_of }
-import ./samples { edition, id_of, index_file }
+import ./samples { between_bars, dated_file, history_file, id_of }
 
 // Each year has just one period, which has the names and marks that a trace gives, whether or not
 // other years are asked about.
@@ -62,15 +62,13 @@ test "a trace isn't reused past a tie, a part or a move that another start would
     "a; b; x synonym-of a | a; b | a; b; x synonym-of b | a; b; x synonym-of a; x synonym-of b",
     "a; b; x synonym-of a; x synonym-of b | a; b; x synonym-of a; x synonym-of b | | x",
   )
-    .split('|')
-    .list()
   years = each([1, 2, 1900, 9999], [2, 1900, 1910, 9998])
-  file = index_file(List.filled_by(4, e => edition(years[e], editions[e])))
+  file = dated_file(between_bars(editions), years)
   check_against_traces(file, [1, 2, 3, 1899, 1900, 1909, 1910, 9997, 9998, 9999])
 }
 
 test "a name that never changes has one period, and another from before it was listed" {
-  file = index_file([edition(1900, "a"), edition(1910, "a"), edition(1920, "a")])
+  file = history_file(["a", "a", "a"])
   index = index.open(file)
   periods = periods_of(index, id_of(index, "a") else panic("it's listed"), [all_years], 2)
   expect periods.map(period => (period.years.first, period.years.last)) == [(1, 1899), (1900, 9999)]
@@ -83,9 +81,7 @@ test "years that no label asks about aren't traced, if something has plainly hap
     "{divided} | {divided} | {divided}; d; a synonym-of d",
     "{divided} | {divided} | {divided}; b partly c",
   )
-    .split('|')
-    .list()
-  file = index_file(List.filled_by(3, e => edition(1900 + 10 * e, editions[e])))
+  file = history_file(between_bars(editions))
   index = index.open(file)
   name = id_of(index, "a") else panic("it's listed")
   periods = periods_of(index, name, [Years { first: 1925, last: 1925 }], each(0, 2))

@@ -1,10 +1,10 @@
-import ./samples { edition, id_of, index_file, short_form, short_forms }
+import ./samples { history_file, id_of, short_form, short_forms }
 
 data Outcome { names: Text, steps: Text, doubts: List<Doubt> = [] }
 
 // The editions are those of 1900, 1910, 1920 and so on.
-fn traced(editions: [Str], label: Str, year: Year, wanted: Edition) -> Outcome {
-  file = index_file(List.filled_by(editions.size, i => edition(1900 + 10 * i, editions[i])))
+fn traced(editions: [Text], label: Str, year: Year, wanted: Edition) -> Outcome {
+  file = history_file(editions)
   index = index.open(file)
   trace = follow(index, id_of(index, label) else panic("the label is listed"), year, wanted)
   steps = trace.steps.map(step => {
@@ -19,7 +19,7 @@ fn traced(editions: [Str], label: Str, year: Year, wanted: Edition) -> Outcome {
 }
 
 test "a name is followed through a renaming and a merger, though its synonyms aren't kept" {
-  editions: List<Str> = ["a; c", "b; c; a synonym-of b", "b; c", "c; b synonym-of c", "c"]
+  editions: List<Text> = ["a; c", "b; c; a synonym-of b", "b; c", "c; b synonym-of c", "c"]
   expect traced(editions, "a", 1909, 4)
     == Outcome { names: "c", steps: "0 a accepted (a), 1 a renamed (b), 3 b merged (c)" }
   expect traced(editions, "c", 2020, 0) == Outcome {
@@ -30,7 +30,7 @@ test "a name is followed through a renaming and a merger, though its synonyms ar
 }
 
 test "a split applies to the labels from before it" {
-  editions: List<Str> = ["a", "a; b; a partly b", "a; b"]
+  editions: List<Text> = ["a", "a; b; a partly b", "a; b"]
   expect traced(editions, "a", 1909, 2)
     == Outcome { names: "a b", steps: "0 a accepted (a), 1 a split (a b)", doubts: [:split(1)] }
   expect traced(editions, "a", 1910, 2) == Outcome { names: "a", steps: "1 a accepted (a)" }
@@ -93,7 +93,7 @@ test "a synonym that's left out adds nothing if it comes back as it was, or neve
 }
 
 test "a name that's left out follows its species through renamings and mergers" {
-  editions: List<Str> = [
+  editions: List<Text> = [
     "a; c; x synonym-of a",
     "b; c; a synonym-of b",
     "c; b synonym-of c",
@@ -111,11 +111,11 @@ test "a name that's left out follows its species through renamings and mergers" 
 
 test "a name that's left out follows a species that only carries on by a synonym" {
   second = each("a; b synonym-of a", "a")
-  editions: List<Str> = ["a; b synonym-of a; x synonym-of a", second, "b", "b; x"]
+  editions: List<Text> = ["a; b synonym-of a; x synonym-of a", second, "b", "b; x"]
   expect traced(editions, "b", 1920, 3).names == "b x"
 
   // Here b and x only come together by a merger, when both are already left out.
-  merged: List<Str> = ["a; c; b synonym-of a; x synonym-of c", "c; a synonym-of c", "b", "b; x"]
+  merged: List<Text> = ["a; c; b synonym-of a; x synonym-of c", "c; a synonym-of c", "b", "b; x"]
   expect traced(merged, "b", 1920, 3).names == "b x"
 
   // The species' old name stays with it too.
@@ -123,7 +123,7 @@ test "a name that's left out follows a species that only carries on by a synonym
 }
 
 test "in a split, a name that's left out stays with the species' own name" {
-  editions: List<Str> = ["a; x synonym-of a", "b; c; a synonym-of b; b partly c", "b; c; x"]
+  editions: List<Text> = ["a; x synonym-of a", "b; c; a synonym-of b; b partly c", "b; c; x"]
   expect traced(editions, "b", 1910, 2).names == "b x"
   expect traced(editions, "c", 1910, 2) == Outcome { names: "c", steps: "1 c accepted (c)" }
 }
@@ -141,7 +141,7 @@ test "a name that's left out is let go if no one species has the species' own na
 
 test "a trace keeps a name that it met before the name was let go" {
   second = each("a; x synonym-of a", "a")
-  editions: List<Str> = [
+  editions: List<Text> = [
     "a; x synonym-of a",
     second,
     "b; c; a synonym-of b; a synonym-of c",
@@ -164,7 +164,7 @@ test "only the last listing of a name says which species it stays with" {
 const shared_x = "a; b; x synonym-of a; x synonym-of b"
 
 test "a divided name waits for a trace that had its species, and not for a later one" {
-  editions: List<Str> = [shared_x, "b; c; a synonym-of c", "b; c; p; x; x partly p"]
+  editions: List<Text> = [shared_x, "b; c; a synonym-of c", "b; c; p; x; x partly p"]
   expect traced(editions, "a", 1900, 2) == Outcome {
     names: "c p x",
     steps: "0 a accepted (a), 1 a renamed (c), 0 a jointly_tied (x), 2 x relisted (p x)",
@@ -204,7 +204,7 @@ test "a species' other tie may be one that has waited too" {
 }
 
 test "a label that its year's checklist doesn't have starts from another, and is marked" {
-  editions: List<Str> = ["a", "b; a synonym-of b", "b", "b; c; a synonym-of b"]
+  editions: List<Text> = ["a", "b; a synonym-of b", "b", "b; c; a synonym-of b"]
   expect traced(editions, "a", 1899, 0)
     == Outcome { names: "a", steps: "0 a accepted (a)", doubts: [:label_unlisted] }
   expect traced(editions, "a", 1925, 3)
@@ -217,7 +217,7 @@ test "a label that its year's checklist doesn't have starts from another, and is
 }
 
 test "an outdated name gets the splits since it was last accepted, and no earlier ones" {
-  editions: List<Str> = ["a", "a; c; a partly c", "b; c; a synonym-of b"]
+  editions: List<Text> = ["a", "a; c; a partly c", "b; c; a synonym-of b"]
   expect traced(editions, "a", 1925, 2)
     == Outcome { names: "b", steps: "1 a accepted (a), 2 a renamed (b)" }
   expect traced(editions, "a", 1925, 0) == Outcome { names: "a", steps: "1 a accepted (a)" }
@@ -245,7 +245,7 @@ test "a split applies to an older label, even in the first edition that has its 
 }
 
 test "two authors' names go their own ways" {
-  editions: List<Str> = ["a; a/Marsh", "a; b; a/Marsh synonym-of b"]
+  editions: List<Text> = ["a; a/Marsh", "a; b; a/Marsh synonym-of b"]
   expect traced(editions, "a", 1900, 1).names == "a"
   expect traced(editions, "a/Marsh", 1900, 1).names == "b"
 }
