@@ -1,4 +1,4 @@
-import ./model { Checklist, index_of, species_for }
+import ./generated { Checklist, index_of, species_for }
 import ./samples { between_bars, edition, history_file, id_of, index_file }
 import ./trace
 
@@ -15,7 +15,7 @@ fn cells_of(index: Index, row: Str, wanted: Edition) -> List<Text> {
   body_of(resolved(index, row, wanted)).utf8_lossy().split('\t').map(cell => copy cell)[..4]
 }
 
-// How a label's name and author are written, and its readings among the model's names.
+// How a label's name and author are written, and its readings among the generated names.
 table Spelling | cells: Str      | readings: Str {
   homonym      | "a\t"           | "a a/Marsh"
   exact        | "a\tHolt"       | "a"
@@ -24,7 +24,7 @@ table Spelling | cells: Str      | readings: Str {
   c            | " C\tHolt 1850" | "c"
 }
 
-// The model's editions are those of 1900 to 1903.
+// The generated editions are those of 1900 to 1903.
 type NearYear = Int where 1898 <= it <= 1905
 
 data Drawn { spelling: Spelling, years: (NearYear, NearYear)? }
@@ -49,7 +49,7 @@ fn plain_list(items: [Text]) -> Text { Set.of(items).keys().sorted().join("; ") 
 // edition lists any of the readings.
 fn expected_cells(index: Index, lists: [Checklist], label: Drawn, wanted: Edition) -> Text? {
   var names = List<Text>(), read_as = List<Text>(), notes = List<Text>(), unlisted = Set<NameId>()
-  for number, name in model.names {
+  for number, name in generated.names {
     if not label.spelling.readings.words().has(name) { continue }
     id = id_of(index, name) else continue
     read_as.push(plain_name(index, id))
@@ -111,8 +111,8 @@ test "a label that's cleared has one accepted name, as has each of its readings 
   file = index_of(lists)
   index = index.open(file)
   for wanted in 0..=index.newest {
-    accepted = model.those(n => model.is_accepted(lists[wanted], n)).map(n => {
-      plain_name(index, id_of(index, model.names[n]) else panic("it's listed"))
+    accepted = generated.those(n => generated.is_accepted(lists[wanted], n)).map(n => {
+      plain_name(index, id_of(index, generated.names[n]) else panic("it's listed"))
     })
 
     for label in labels {

@@ -1,8 +1,9 @@
 // Reads a printed report as a curator would, and checks each step against the plain model. The
 // steps alone have to lead from the label to just the names that are printed as the answer.
 import ./checklist { Year }
+import ./generated { Checklist, species_and_parts, species_for, those }
 import ./index
-import ./model { Checklist, carries_on, species_and_parts, species_for, those }
+import ./model { carries_on }
 import ./report
 import ./samples { id_of }
 import ./span { Edition }
@@ -13,7 +14,7 @@ data PrintedReport { steps: List<PrintedStep> = [], answer: List<Int> = [], mark
 
 fn number_of(printed: Str) -> Int {
   short = printed.trim().trim_suffix(" Holt").replace(" ", "/")
-  model.names.find(short) else panic("{printed} isn't a name")
+  generated.names.find(short) else panic("{printed} isn't a name")
 }
 
 // In "  1901  a Holt is split into b Holt; c Holt", each name takes two words.
@@ -108,7 +109,7 @@ fn check_steps(lists: [Checklist], label: Int, from: Int, to: Int, printed: Prin
   var at = model.starting_edition(lists, label, from)
   var fitting = species_for(lists[at], label)
   expect printed.steps[0]
-    == if model.is_accepted(lists[at], label) {
+    == if generated.is_accepted(lists[at], label) {
       PrintedStep { edition: at, name: label, words: "is accepted", names: [] }
     } else {
       PrintedStep { edition: at, name: label, words: "is a synonym of", names: fitting }
@@ -192,16 +193,16 @@ fn check_steps(lists: [Checklist], label: Int, from: Int, to: Int, printed: Prin
 test "the printed steps have the right words, and join the label to the printed answer" (
   lists: [Checklist; 4],
 ) {
-  file = model.index_of(lists)
+  file = generated.index_of(lists)
   packed = index.open(file)
-  for number, name in model.names {
+  for number, name in generated.names {
     label = id_of(packed, name) else continue
     for from in 0..lists.size {
       for to in 0..lists.size {
         resolved = report.resolution(packed, [label], Year(1900 + from), Edition(to))
         printed = read_report(resolved.text.utf8_lossy())
         check_steps(lists, number, from, to, printed)
-        expect (printed.answer.sorted().map(n => model.names[n]), resolved.needs_curator)
+        expect (printed.answer.sorted().map(n => generated.names[n]), resolved.needs_curator)
           == model.expected(lists, number, from, to)
         expect resolved.needs_curator == not printed.marks.is_empty()
       }

@@ -1,4 +1,4 @@
-import ./model { Checklist, Entry, Number, index_of }
+import ./generated { Checklist, Entry, Number, index_of }
 import ./samples { between_bars, dated_file, history_file, id_of }
 
 // Each year has just one period, which has the names and marks that a trace gives, whether or not
@@ -21,10 +21,10 @@ fn check_against_traces(file: [u8], years: [Year]) {
   }
 }
 
-const model_years: List<Year> = [1, 1899, 1900, 1901, 1902, 1903, 1904, 1905, 1906, 9999]
+const sample_years: List<Year> = [1, 1899, 1900, 1901, 1902, 1903, 1904, 1905, 1906, 9999]
 
 test "every year's period agrees with its trace, in arbitrary editions" (lists: [Checklist; 5]) {
-  check_against_traces(index_of(lists), model_years)
+  check_against_traces(index_of(lists), sample_years)
 }
 
 // Traces are seldom reused unless most names stay as they are.
@@ -38,7 +38,7 @@ test "every year's period agrees with its trace, when each edition changes one n
     lists.push(list)
   }
 
-  check_against_traces(index_of(lists), model_years)
+  check_against_traces(index_of(lists), sample_years)
 }
 
 test "every year's period agrees with its trace, for a name that's divided from the start" (
@@ -51,7 +51,7 @@ test "every year's period agrees with its trace, for a name that's divided from 
     lists.push(list)
   }
 
-  check_against_traces(index_of(lists), model_years)
+  check_against_traces(index_of(lists), sample_years)
 }
 
 test "a trace isn't reused past a tie, a part or a move that another start wouldn't share" {
