@@ -2,6 +2,7 @@
 # Packs a large checklist with the built program, lists every edition, traces some labels and
 # answers a large drawer. Set SPECIES and EDITIONS to try other sizes.
 set -eu
+. "$(dirname "$0")/checks.sh"
 
 species=${SPECIES:-200000}
 editions=${EDITIONS:-8}
@@ -56,12 +57,10 @@ jumps in row order: $((species / 10))
 END
 [ "$(wc -c < index)" -lt "$(wc -c < 1900.tsv)" ]
 
-"$PROGRAM" trace index 'Vba ba' 1900 > out
+expect_exit 0 "$PROGRAM" trace index 'Vba ba' 1900
 [ "$(tail -n 1 out)" = '  Vba bansis Hba, 1800  [Life > Vba]' ]
 
-code=0
-"$PROGRAM" trace index 'Vba lyzazace' 1900 > out || code=$?
-[ "$code" = 3 ]
+expect_exit 3 "$PROGRAM" trace index 'Vba lyzazace' 1900
 [ "$(grep -c 'Life > Vba' out)" = 2 ]
 
 # Half of the species get a label. Each has its genus shortened to the one letter that they all
@@ -74,9 +73,7 @@ awk -F '\t' -v most=$((species / 2)) '
     print "V. " toupper(words[2]) "\t" author[1] "\t1900-9999\t" $1 " " $2
   }' 1900.tsv > labels
 
-code=0
-timeout 120 "$PROGRAM" drawer index labels > out 2> summary || code=$?
-[ "$code" = 3 ]
+expect_exit 3 timeout 120 "$PROGRAM" drawer index labels
 cut -f 5- out | cmp - labels
 
 # Of each 19 species there, the first is renamed, the second split and the third merged.
@@ -89,7 +86,7 @@ awk -F '\t' '
   }
   END {
     printf "same %d, changed %d, curator %d, unknown 0, bad 0\n", n["same"], n["changed"], n["curator"]
-  }' out | diff - summary
+  }' out | diff - err
 
 # In another second edition, every species moves to a genus with the same initial. Each of those
 # labels then has two readings, which come to one name.
@@ -101,8 +98,8 @@ awk -F '\t' '
   }' 1900.tsv > moved
 "$PROGRAM" pack 1900.tsv moved -o index
 
-timeout 120 "$PROGRAM" drawer index labels > out 2> summary
-echo "same 0, changed $((species / 2)), curator 0, unknown 0, bad 0" | diff - summary
+expect_exit 0 timeout 120 "$PROGRAM" drawer index labels
+echo "same 0, changed $((species / 2)), curator 0, unknown 0, bad 0" | diff - err
 awk -F '\t' '
   NR > 1 {
     split($8, words, " ")

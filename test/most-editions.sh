@@ -1,6 +1,7 @@
 #!/bin/sh
 # Packs an edition for every year from 1 to 9999, which takes the widest ranges that there can be.
 set -eu
+. "$(dirname "$0")/checks.sh"
 
 # The species is renamed in 5000 and split in 9999. Its old name is only listed in even years.
 awk 'BEGIN {
@@ -27,9 +28,7 @@ returns of a lapsed link: 2499
 jumps in row order: 1
 END
 
-code=0
-"$PROGRAM" trace index Aa 1 > out || code=$?
-[ "$code" = 3 ]
+expect_exit 3 "$PROGRAM" trace index Aa 1
 diff - out <<END
 Aa Holt, on a label of 1
   1  Aa Holt is accepted
@@ -41,7 +40,7 @@ In the 9999 edition:
 CURATOR: the species is split in the 9999 edition
 END
 
-"$PROGRAM" trace index Cc 9999 --to 1 > out
+expect_exit 0 "$PROGRAM" trace index Cc 9999 --to 1
 diff - out <<END
 Cc Holt, on a label of 9999
   9999  Cc Holt is accepted
@@ -56,9 +55,7 @@ printf 'Dd\tHolt\tsynonym-of\tAa\tHolt\n' >> 0001.tsv
 printf 'Dd\tHolt\n' >> 9999.tsv
 "$PROGRAM" pack ./*.tsv -o index
 
-code=0
-"$PROGRAM" trace index Bb 9998 > out || code=$?
-[ "$code" = 3 ]
+expect_exit 3 "$PROGRAM" trace index Bb 9998
 diff - out <<END
 Bb Holt, on a label of 9998
   9998  Bb Holt is accepted
@@ -74,9 +71,7 @@ END
 
 # A label may allow every one of the editions.
 printf 'name\tyear\naa\t1-9999\nbb\t\ncc\t\n' > labels
-code=0
-timeout 120 "$PROGRAM" drawer index labels > out || code=$?
-[ "$code" = 3 ]
+expect_exit 3 timeout 120 "$PROGRAM" drawer index labels
 tr '\t' '|' < out > cells
 diff - cells <<END
 status|answer|read as|notes|name|year
