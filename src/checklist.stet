@@ -70,21 +70,37 @@ spec fn is_skipped(line: [u8]) -> Bool {
   line.first() == '#' and not line[..line.size - 1].has('\r') or every c in line { c.is_space() }
 }
 
-// Returns the first line from `from` on that isn't blank or a comment. A comment with a CR inside
-// it is returned too, to be refused in its turn.
-pub fn next_line(text: [u8], from: Size) -> Line? {
-  claim if result is some(line) { from <= line.start < line.end <= text.size }
+spec fn is_broken_comment(line: [u8]) -> Bool { line.first() == '#' and not is_skipped(line) }
+
+// Returns the first line from `from` on that isn't blank or a comment. It refuses a comment on the
+// way that has a CR inside it.
+pub fn next_line(text: [u8], from: Size) -> Line? fails Mistake {
+  claim if succeeds and result is some(line) { from <= line.start < line.end <= text.size }
 
   // No row is passed over, and the line that's returned is a whole one.
-  claim every at in from..(result?.start else text.size) {
-    if at == from or text[at - 1] == '\n' { is_skipped(text[at..].cut('\n').0) }
+  claim if succeeds {
+    every at in from..(result?.start else text.size) {
+      if at == from or text[at - 1] == '\n' { is_skipped(text[at..].cut('\n').0) }
+    }
   }
 
-  claim if result is some(line) {
+  claim if succeeds and result is some(line) {
     whole = text[line.start..].cut('\n').0
     (line.start == from or text[line.start - 1] == '\n')
       and not is_skipped(whole)
+      and not is_broken_comment(whole)
       and text[line.start..line.end] == (whole.strip_suffix("\r") else whole)
+  }
+
+  // It refuses nothing else, and not while there's a row above the comment.
+  claim if fails {
+    any comment in from..text.size {
+      (comment == from or text[comment - 1] == '\n')
+        and is_broken_comment(text[comment..].cut('\n').0)
+        and every at in from..comment {
+          if at == from or text[at - 1] == '\n' { is_skipped(text[at..].cut('\n').0) }
+        }
+    }
   }
 
   var start = from
@@ -92,8 +108,11 @@ pub fn next_line(text: [u8], from: Size) -> Line? {
     stop = start + text[start..].find_or_end('\n')
     end = if stop > start and text[stop - 1] == '\r' { stop - 1 } else { stop }
     line = text[start..end]
-    is_comment = line.first() == '#' and not line.has('\r')
-    if not is_comment and not line.all(c => c.is_space()) { return Line { start, end } }
+    if line.first() == '#' {
+      if line.has('\r') { fail Mistake.at(text, start, :cr_in_comment) }
+    } else if not line.all(c => c.is_space()) {
+      return Line { start, end }
+    }
 
     start = stop + 1
   }
@@ -105,7 +124,6 @@ pub fn next_line(text: [u8], from: Size) -> Line? {
 pub fn read_heading(text: [u8]) -> (Year, Line) {
   from = if text.starts_with(byte_order_mark) { byte_order_mark.size } else { 0 }
   line = next_line(text, from) else fail Mistake.at(text, 0, :no_heading)
-  if text[line.start] == '#' { fail Mistake.at(text, line.start, :cr_in_comment) }
   year =
     parse_heading(text[line.start..line.end]) else fail Mistake.at(text, line.start, :no_heading)
   (year, line)
@@ -136,7 +154,6 @@ pub fn parse_row(line: [u8]) -> Row fails Problem {
 
 fn check_characters(line: [u8]) fails Problem {
   if line.skip(0, plain_ascii) == line.size { return }
-  if line.first() == '#' and line.has('\r') { fail :cr_in_comment }
   text = line.utf8() else fail :not_text
   for c in text.chars {
     if c != '\t' and c.is_unsafe_to_print() { fail :not_text }

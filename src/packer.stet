@@ -34,13 +34,15 @@ spec fn spells(catalog: Catalog, rows: Rows, text: [u8]) -> Bool {
 
 // Whether these are the text's first lines from `from` on, but for blank lines and comments.
 spec fn are_first_lines(lines: [Line], text: [u8], from: Size) -> Bool {
-  every i, line in lines { checklist.next_line(text, end_of(lines[..i], from)) == line }
+  every i, line in lines {
+    checklist.next_line(text, end_of(lines[..i], from)) returns found and found == line
+  }
 }
 
 spec fn end_of(lines: [Line], from: Size) -> Size { lines.last()?.end else from }
 
 spec fn are_all_lines(lines: [Line], text: [u8], from: Size) -> Bool {
-  are_first_lines(lines, text, from) and checklist.next_line(text, end_of(lines, from)) is none
+  are_first_lines(lines, text, from) and checklist.next_line(text, end_of(lines, from)) returns none
 }
 
 // The last edition that was read. `row_numbers` has a place for each link.
