@@ -49,7 +49,8 @@ pub spec fn Step.is_true(self, index: Index) -> Bool {
     :renamed_from => @lists_neighbors(index, :back) and @is_one_other(index, :back, false)
     :split_from => @lists_neighbors(index, :back) and @is_one_other(index, :back, true)
     :merged_from => @lists_neighbors(index, :back) and @names.size > 1
-    :not_yet_listed => @lists_neighbors(index, :back) and @names.is_empty() and @has_no_row(index)
+    :not_yet_listed =>
+      @lists_neighbors(index, :back) and @names.is_empty() and index.has_no_row(@name, @edition)
     :relisted => any direction: Direction {
       listed_as(index, @name, @edition, direction) returns found and @names == found.keys()
     }
@@ -63,10 +64,6 @@ spec fn Step.lists_meanings(self, index: Index) -> Bool {
   every name: NameId {
     @names.has(name) == lineage.stands_for(index, @name, name, @edition)
   }
-}
-
-spec fn Step.has_no_row(self, index: Index) -> Bool {
-  index.links_from(@name, @edition) returns links and links.is_empty()
 }
 
 spec fn Step.lists_neighbors(self, index: Index, direction: Direction) -> Bool {
@@ -191,7 +188,7 @@ pub fn step_for(
   edition = direction.end_of(revision)
 
   // A species' own name leads to whatever the other edition lists it as.
-  if names.is_empty() and lineage.is_listed(index, name, edition) { fail Damaged {} }
+  if names.is_empty() and index.lists(name, edition) { fail Damaged {} }
   Step { edition, name, change: change_of(direction, names.size, is_shared), names }
 }
 
@@ -234,7 +231,7 @@ pub fn ties_left_out(
   match direction {
     :forward => lineage.names_left_out(index, species, revision)
     :back => lineage.names_taken(index, species, revision.later)
-      .filter(name => index.leaves_out(name, revision.earlier))
+      .filter(name => not index.lists(name, revision.earlier))
   }
 }
 

@@ -71,7 +71,7 @@ fn Dormancy.holder_of(edit self, index: Index, name: NameId, edition: Edition) -
   var holder = Holder { species, edition: listed }
   while holder.edition < edition {
     next: Edition = holder.edition + 1
-    if not @known.has(holder) and not lineage.is_listed(index, holder.species, next) { break }
+    if not @known.has(holder) and not index.lists(holder.species, next) { break }
     holder = Holder { species: try @heir_of(index, holder, next), edition: next }
   }
 
@@ -82,9 +82,9 @@ fn Dormancy.holder_of(edit self, index: Index, name: NameId, edition: Edition) -
 // own name stands for, or if that's left out, the one that all its other names lead to.
 fn Dormancy.heir_of(edit self, index: Index, holder: Holder, next: Edition) -> NameId?
     fails Damaged {
-  proved require @known.has(holder) or lineage.is_listed(index, holder.species, next) returns true
+  proved require @known.has(holder) or index.lists(holder.species, next) returns true
 
-  if lineage.is_listed(index, holder.species, next) {
+  if index.lists(holder.species, next) {
     return only_one(lineage.accepted_for(index, holder.species, next))
   }
 
@@ -122,7 +122,7 @@ fn Dormancy.inherited(edit self, index: Index, holder: Holder, sources: [Holder]
 
 // Whether the edition leaves the name out, and a later one lists it.
 fn is_in_gap(index: Index, name: NameId, edition: Edition) -> Bool fails Damaged {
-  index.leaves_out(name, edition)
+  not index.lists(name, edition)
     and index.last_listing(name, index.newest) is some(last)
     and last > edition
 }

@@ -253,26 +253,48 @@ pub fn Index.names_called(self, genus: [u8], species: [u8]) -> List<NameId> fail
   found
 }
 
-// Whether these are just the links in `order` that have the name in `key` and hold in the edition,
-// provided that `order` is in order.
-spec fn Index.are_links_with(
-  self,
-  found: [Link],
-  order: Column,
-  key: Column,
-  name: NameId,
-  edition: Edition,
-) -> Bool {
-  if order.is_sorted_by(key) {
+// A search for the links, of any edition, that have the name in `key`. `order` lists links by their
+// values there, so the name's lie together.
+data Search { order: Column, key: Column, name: NameId }
+
+inline fn Index.search_from(self, name: NameId) -> Search {
+  Search { order: @links.by_name, key: @links.name, name }
+}
+
+inline fn Index.search_to(self, name: NameId) -> Search {
+  Search { order: @links.by_target, key: @links.target, name }
+}
+
+// Returns the position in `order` at which the name's links begin.
+inline fn Search.first(self) -> Int fails Damaged {
+  claim if succeeds and @order.is_sorted_by(@key) {
+    every at in 0..@order.size { (at < result) == (@key.value(@order.value(at)) < Int(@name)) }
+  }
+
+  @order.partition_point(id => @key.get(id) < u32(@name))
+}
+
+// Returns none if the link at this position is another name's.
+inline fn Search.link_at(self, at: Int) -> LinkId? fails Damaged {
+  id = @order.get(at)
+  if @key.get(id) == u32(@name) { LinkId(id) } else { none }
+}
+
+// Whether these are just the links that the search is for and that hold in the edition, provided
+// that its `order` is in order.
+spec fn Index.are_links_with(self, found: [Link], search: Search, edition: Edition) -> Bool {
+  if search.order.is_sorted_by(search.key) {
     every link: Link {
-      found.has(link) == any at in 0..order.size {
-        id = LinkId(u32(order.value(at)))
-        key.value(Int(id)) == Int(name)
-          and @holds(id, edition) returns true
-          and @link(id) returns link
-      }
+      found.has(link) == any at in 0..search.order.size { @is_link_at(link, search, at, edition) }
     }
   }
+}
+
+spec fn Index.is_link_at(self, link: Link, search: Search, at: Int, edition: Edition) -> Bool {
+  id = LinkId(u32(search.order.value(at)))
+  search.key.value(Int(id)) == Int(search.name)
+    and @holds(id, edition) returns true
+    and @link(id) returns link
 }
 
 // Returns the name's own links in the edition. There are none if the edition doesn't list it.
@@ -282,10 +304,12 @@ pub fn Index.links_from(self, name: NameId, edition: Edition) -> List<Link> fail
   }
 
   claim if succeeds {
-    @are_links_with(result, @links.by_name, @links.name, name, edition)
+    @are_links_with(result, Search { order: @links.by_name, key: @links.name, name }, edition)
   }
 
-  @links_with(@links.by_name, @links.name, name, edition)
+  claim (succeeds and result.is_empty()) == @has_no_row(name, edition)
+
+  @links_with(@search_from(name), edition)
 }
 
 // Returns the edition's synonym and partly links that lead to the name.
@@ -295,31 +319,37 @@ pub fn Index.links_to(self, name: NameId, edition: Edition) -> List<Link> fails 
   }
 
   claim if succeeds {
-    @are_links_with(result, @links.by_target, @links.target, name, edition)
+    @are_links_with(result, Search { order: @links.by_target, key: @links.target, name }, edition)
   }
 
-  @links_with(@links.by_target, @links.target, name, edition)
+  @links_with(@search_to(name), edition)
 }
 
-// Whether `links_from` would find none. This stops at the first, however many the name has.
-pub fn Index.leaves_out(self, name: NameId, edition: Edition) -> Bool fails Damaged {
-  order = @links.by_name
-  for at in order.partition_point(id => @links.name.get(id) < u32(name))..order.size {
-    id = LinkId(order.get(at))
-    if @links.name.get(Int(id)) != u32(name) { break }
-    if @holds(id, edition) { return false }
+// It's true just when `links_from` returns no links, as that claims.
+pub spec fn Index.has_no_row(self, name: NameId, edition: Edition) -> Bool {
+  @finds_none(Search { order: @links.by_name, key: @links.name, name }, edition)
+}
+
+// Whether the edition has a row for the name. This stops at the first, however many there are.
+pub fn Index.lists(self, name: NameId, edition: Edition) -> Bool fails Damaged {
+  claim if succeeds { result != @has_no_row(name, edition) }
+
+  search = @search_from(name)
+  for at in search.first()..search.order.size {
+    id = search.link_at(at) else break
+    if @holds(id, edition) { return true }
   }
 
-  true
+  false
 }
 
 // Returns the latest edition that lists the name, and isn't after this one.
 pub fn Index.last_listing(self, name: NameId, edition: Edition) -> Edition? fails Damaged {
-  order = @links.by_name
+  search = @search_from(name)
   var latest: Edition? = none
-  for at in order.partition_point(id => @links.name.get(id) < u32(name))..order.size {
-    id = LinkId(order.get(at))
-    if latest == edition or @links.name.get(Int(id)) != u32(name) { break }
+  for at in search.first()..search.order.size {
+    if latest == edition { break }
+    id = search.link_at(at) else break
     if @last_held(id, edition) is some(held) { latest = max(held, latest else held) }
   }
 
@@ -342,17 +372,38 @@ fn Index.last_held(self, id: LinkId, edition: Edition) -> Edition? fails Damaged
   latest
 }
 
-// `order` lists links by their values in `key`.
-fn Index.links_with(self, order: Column, key: Column, name: NameId, edition: Edition) -> List<Link>
-    fails Damaged {
-  claim if succeeds { @are_links_with(result, order, key, name, edition) }
+fn Index.links_with(self, search: Search, edition: Edition) -> List<Link> fails Damaged {
+  claim if succeeds { @are_links_with(result, search, edition) }
 
+  // This holds even if the links are out of order, and is why `lists` agrees with `links_from`.
+  claim (succeeds and result.is_empty()) == @finds_none(search, edition)
+
+  first = search.first()
   var found = List<Link>()
-  for at in order.partition_point(id => key.get(id) < u32(name))..order.size {
-    id = LinkId(order.get(at))
-    if key.get(Int(id)) != u32(name) { break }
+  for at in first..search.order.size {
+    invariant every link: Link {
+      found.has(link) == any done in first..at { @is_link_at(link, search, done, edition) }
+    }
+
+    invariant found.is_empty() == @none_holds(search, first, at, edition)
+
+    id = search.link_at(at) else break
     if @holds(id, edition) { found.push(@link(id)) }
   }
 
   found
+}
+
+// Whether the search gets to the end of the name's links, and none of them holds in the edition.
+spec fn Index.finds_none(self, search: Search, edition: Edition) -> Bool {
+  search.first() returns first and any end in first..=search.order.size {
+    (end == search.order.size or search.link_at(end) returns none)
+      and @none_holds(search, first, end, edition)
+  }
+}
+
+spec fn Index.none_holds(self, search: Search, first: Int, end: Int, edition: Edition) -> Bool {
+  every at in first..end {
+    search.link_at(at) returns some(id) and @holds(id, edition) returns false
+  }
 }

@@ -127,7 +127,7 @@ test "every lookup gives just what the editions' rows say, and nothing is stored
     for e, rows in editions {
       expect index.last_listing(id, Edition(e)).map(last => Int(last))
         == editions[..=e].find_last_where(had => had.any(row => row.cut(' ').0 == name))
-      expect index.leaves_out(id, Edition(e)) == rows.all(row => row.cut(' ').0 != name)
+      expect index.lists(id, Edition(e)) == rows.any(row => row.cut(' ').0 == name)
       expect index.short_rows(index.links_from(id, Edition(e)))
         == rows.filter(row => row.cut(' ').0 == name).sorted()
       expect index.short_rows(index.links_to(id, Edition(e)))

@@ -124,10 +124,6 @@ pub fn only_one(species: [NameId]) -> NameId? {
   if species is [only] { only } else { none }
 }
 
-pub fn is_listed(index: Index, name: NameId, edition: Edition) -> Bool fails Damaged {
-  not index.links_from(name, edition).is_empty()
-}
-
 pub fn accepts(index: Index, name: NameId, edition: Edition) -> Bool fails Damaged {
   claim if succeeds { result == is_accepted(index, name, edition) }
 
@@ -266,7 +262,7 @@ pub fn names_left_out(index: Index, species: NameId, revision: Revision) -> List
 
   // The quick test comes first, as a divided name may have many links.
   names_of(index, species, revision.earlier).filter(name => {
-    index.leaves_out(name, revision.later) and accepted_for(index, name, revision.earlier).size == 1
+    not index.lists(name, revision.later) and accepted_for(index, name, revision.earlier).size == 1
   })
 }
 

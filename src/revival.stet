@@ -49,7 +49,7 @@ pub fn revivals_of(index: Index, species: Set<NameId>, revision: Revision) -> Li
 fn next_listing(index: Index, name: NameId, from: Edition) -> Edition? fails Damaged {
   last = try index.last_listing(name, index.newest)
   for edition in from..=last {
-    if lineage.is_listed(index, name, edition) { return edition }
+    if index.lists(name, edition) { return edition }
   }
 
   none

@@ -173,7 +173,7 @@ pub fn follow(index: Index, label: NameId, year: Year, wanted: Edition) -> Trace
   claim if succeeds {
     has_row = edition_in_force(index.years(), year) is some(own)
       and Edition.of(own) is some(edition)
-      and not index.links_from(label, edition).is_empty()
+      and not index.has_no_row(label, edition)
     result.doubts.has(:label_unlisted) != has_row
   }
 
@@ -231,7 +231,7 @@ pub fn follow(index: Index, label: NameId, year: Year, wanted: Edition) -> Trace
 // Whether the latest edition that had come out by the year has a row for the name.
 fn was_listed(index: Index, name: NameId, year: Year) -> Bool fails Damaged {
   own = edition_in_force(index.years(), year) else return false
-  lineage.is_listed(index, name, Edition.of(own) else fail Damaged {})
+  index.lists(name, Edition.of(own) else fail Damaged {})
 }
 
 // Of the editions that had come out by the year, returns the latest that accepts the name, or else
@@ -245,7 +245,7 @@ pub fn starting_edition(index: Index, name: NameId, year: Year) -> Edition fails
       and not had_accepted(index, name, year, result)
       and edition_in_force(index.years(), year) is some(own)
       and Edition.of(own) is some(edition) {
-    result == edition or index.links_from(name, edition).is_empty()
+    result == edition or index.has_no_row(name, edition)
   }
 
   if last_to_accept(index, name, year) is some(accepting) { return accepting }
@@ -255,12 +255,12 @@ pub fn starting_edition(index: Index, name: NameId, year: Year) -> Edition fails
   var nearest: Edition? = none
   for number in 0..years.size {
     invariant if number > near and Edition.of(near) is some(own) {
-      index.links_from(name, own) returns links and (links.is_empty() or nearest == own)
+      index.has_no_row(name, own) or nearest == own
     }
 
     if number > near and nearest is not none { break }
     edition = Edition.of(number) else fail Damaged {}
-    if lineage.is_listed(index, name, edition) { nearest = edition }
+    if index.lists(name, edition) { nearest = edition }
   }
 
   nearest else fail Damaged {}  // A name only gets into the index by being listed.
@@ -437,7 +437,7 @@ fn has_other_tie(index: Index, due: Revival, revivals: [Revival], edit dormant: 
   proved require dormant.is_true(index) and every each in revivals { each.is_true(index) }
   claim if succeeds { dormant.is_true(index) }
 
-  if lineage.is_listed(index, due.species, due.accepted) { return true }
+  if index.lists(due.species, due.accepted) { return true }
 
   origin = Origin { label: due.species, edition: due.last_listed, is_after_label: false }
   var alone = Trace.start(index, origin, true)
@@ -542,7 +542,7 @@ fn Trace.cross(edit self, index: Index, revision: Revision, direction: Direction
     invariant every was in @names { has_neighbors(index, reached, was, revision, direction) }
     invariant lineage.has_meanings(index, reached, @steps[0].name, edition)
 
-    if not lineage.is_listed(index, name, edition) {
+    if not index.lists(name, edition) {
       left_out[name] = step
     } else if not reached.has_all(crossing.tied_by(index, name, step.edition, edition, direction)) {
       @steps.push(step)
