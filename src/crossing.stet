@@ -143,11 +143,11 @@ fn neighbors(index: Index, name: NameId, revision: Revision, direction: Directio
 
 // For some of the species that a crossing reaches, how many are tied to each. Without this, a large
 // merger would be counted again for every species in it.
-pub type TieCounts = Map<NameId, Int>
+pub type NeighborCounts = Map<NameId, Int>
 
 pub spec fn are_counted(
   index: Index,
-  counts: TieCounts,
+  counts: NeighborCounts,
   revision: Revision,
   direction: Direction,
 ) -> Bool {
@@ -162,7 +162,7 @@ pub fn step_for(
   name: NameId,
   revision: Revision,
   direction: Direction,
-  edit counts: TieCounts,
+  edit counts: NeighborCounts,
 ) -> Step? fails Damaged {
   proved require revision.later == revision.earlier + 1
   proved require are_counted(index, counts, revision, direction)

@@ -66,8 +66,8 @@ pub spec fn has_one_meaning(index: Index, name: NameId, edition: Edition) -> Boo
   accepted_for(index, name, edition) returns meanings and meanings.size == 1
 }
 
-// Whether a name that belonged to the earlier species stands for the later one.
-spec fn shares_name(index: Index, earlier: NameId, later: NameId, revision: Revision) -> Bool {
+// Whether a name that the earlier species had alone stands for the later one.
+spec fn passes_name_to(index: Index, earlier: NameId, later: NameId, revision: Revision) -> Bool {
   any name: NameId {
     belongs_to(index, name, earlier, revision.earlier)
       and stands_for(index, name, later, revision.later)
@@ -75,7 +75,12 @@ spec fn shares_name(index: Index, earlier: NameId, later: NameId, revision: Revi
 }
 
 // Whether the later edition accepts a name that the species had, alone or with others.
-spec fn is_revived(index: Index, species: NameId, name: NameId, revision: Revision) -> Bool {
+spec fn had_name_now_accepted(
+  index: Index,
+  species: NameId,
+  name: NameId,
+  revision: Revision,
+) -> Bool {
   has_name(index, species, name, revision.earlier) and is_accepted(index, name, revision.later)
 }
 
@@ -135,29 +140,29 @@ pub fn successors(index: Index, species: NameId, revision: Revision) -> Set<Name
   // No successor is left out.
   claim if succeeds {
     has_every_part(index, result, revision.later) and every later: NameId {
-      if shares_name(index, species, later, revision) { result.has(later) }
+      if passes_name_to(index, species, later, revision) { result.has(later) }
     }
   }
 
   // Unless the species is dropped, none of its names is accepted without being a successor.
   claim if succeeds and not result.is_empty() {
     every name: NameId {
-      if is_revived(index, species, name, revision) { result.has(name) }
+      if had_name_now_accepted(index, species, name, revision) { result.has(name) }
     }
   }
 
   // Nothing else is put in.
   claim if succeeds {
     every at in 0..result.size {
-      shares_name(index, species, result.key_at(at), revision)
-        or is_revived(index, species, result.key_at(at), revision)
+      passes_name_to(index, species, result.key_at(at), revision)
+        or had_name_now_accepted(index, species, result.key_at(at), revision)
         or is_part_of_earlier(index, result, at, revision.later)
     }
   }
 
   // A name that the species shared with others is never its only tie.
   claim if succeeds and not result.is_empty() {
-    any later in result { shares_name(index, species, later, revision) }
+    any later in result { passes_name_to(index, species, later, revision) }
   }
 
   claim if succeeds { are_accepted(index, result, revision.later) }
@@ -165,9 +170,9 @@ pub fn successors(index: Index, species: NameId, revision: Revision) -> Set<Name
   var found = Set<NameId>(), revived = List<NameId>()
   names = names_of(index, species, revision.earlier)
   for done, name in names {
-    invariant every later in found { shares_name(index, species, later, revision) }
+    invariant every later in found { passes_name_to(index, species, later, revision) }
     invariant are_accepted(index, found, revision.later)
-    invariant every each in revived { is_revived(index, species, each, revision) }
+    invariant every each in revived { had_name_now_accepted(index, species, each, revision) }
     invariant every each in names[..done] {
       if has_one_meaning(index, each, revision.earlier) {
         has_meanings(index, found, each, revision.later)
@@ -187,7 +192,7 @@ pub fn successors(index: Index, species: NameId, revision: Revision) -> Set<Name
 
   if found.is_empty() { return found }
   spec first = found.key_at(0)
-  prove found.has(first) and shares_name(index, species, first, revision)
+  prove found.has(first) and passes_name_to(index, species, first, revision)
   found.extend(revived)
   with_parts(index, found, revision.later)
 }

@@ -3,7 +3,7 @@ must not panic
 
 import ./checklist { Year }
 import ./column { Damaged }
-import ./crossing { Change, Direction, Step, TieCounts, gives_way, has_neighbors }
+import ./crossing { Change, Direction, Step, NeighborCounts, gives_way, has_neighbors }
 import ./dormancy { Dormancy, Holder }
 import ./index { Index }
 import ./lineage { Revision }
@@ -90,7 +90,7 @@ pub spec fn descends(index: Index, origin: Origin, name: NameId, edition: Editio
 }
 
 // Whether the label has more than one descendant in the edition.
-pub spec fn is_divided(index: Index, origin: Origin, edition: Edition) -> Bool {
+pub spec fn has_several_descendants(index: Index, origin: Origin, edition: Edition) -> Bool {
   any one: NameId {
     any other: NameId {
       one != other
@@ -108,7 +108,7 @@ pub spec fn Trace.is_complete(self, index: Index, origin: Origin, edition: Editi
   })
     and every passed: Edition {
       if (origin.edition <= passed <= edition or edition <= passed <= origin.edition)
-          and is_divided(index, origin, passed) {
+          and has_several_descendants(index, origin, passed) {
         not @doubts.is_empty()
       }
     }
@@ -509,7 +509,7 @@ fn Trace.cross(edit self, index: Index, revision: Revision, direction: Direction
   claim if succeeds and @names.size == 1 { @doubts == old @doubts }
 
   edition = direction.end_of(revision)
-  var reached = Set<NameId>(), counts: TieCounts = Map()
+  var reached = Set<NameId>(), counts: NeighborCounts = Map()
   for name in @names {
     invariant crossing.are_counted(index, counts, revision, direction)
     invariant (old self).is_followed_by(index, @steps, reached, revision, direction)
