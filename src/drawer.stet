@@ -6,10 +6,11 @@ import ./index { Index }
 import ./links { NameId }
 import ./readings { Lexicon }
 import ./report { Report }
-import ./sheet { Columns, Sheet, Years }
+import ./sheet { Columns, Sheet }
 import ./span { Edition }
-import ./timeline { Period, all_years }
-import ./verdict { Note, Question, Status, Verdict }
+import ./timeline { Period }
+import ./verdict { Note, Question, Status, Verdict, years_to_trace }
+import ./years { Years }
 
 const headings = "status\tanswer\tread as\tnotes\t"
 
@@ -51,7 +52,7 @@ fn timelines_for(index: Index, questions: [Question], wanted: Edition) -> Map<Na
       if question is :traceable(found, years) {
         every name in found {
           result.has(name)
-            and timeline.are_periods_for(index, name, wanted, result[name], years else all_years)
+            and timeline.are_periods_for(index, name, wanted, result[name], years_to_trace(years))
         }
       }
     }
@@ -63,7 +64,7 @@ fn timelines_for(index: Index, questions: [Question], wanted: Edition) -> Map<Na
       if question is :traceable(found, years) {
         every name in found {
           every year: Year {
-            if (years else all_years).has(year) {
+            if years_to_trace(years).has(year) {
               result.has(name) and timeline.has_year(result[name], year)
             }
           }
@@ -82,7 +83,7 @@ fn timelines_for(index: Index, questions: [Question], wanted: Edition) -> Map<Na
 }
 
 spec fn asks_about(asked: Map<NameId, List<Years>>, names: [NameId], years: Years?) -> Bool {
-  every name in names { asked.has(name) and asked[name].has(years else all_years) }
+  every name in names { asked.has(name) and asked[name].has(years_to_trace(years)) }
 }
 
 // Returns the years of the labels that may mean each name.
@@ -105,7 +106,7 @@ fn years_asked(questions: [Question]) -> Map<NameId, List<Years>> {
 
       invariant asks_about(asked, names[..at], given)
 
-      asked.get_or_insert(name, []).push(given else all_years)
+      asked.get_or_insert(name, []).push(years_to_trace(given))
     }
   }
 

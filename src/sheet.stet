@@ -2,6 +2,7 @@
 must not panic
 
 import ./checklist { Year, byte_order_mark }
+import ./years { Years }
 
 const blanks = ascii_set(" \t")
 
@@ -15,26 +16,10 @@ pub type Heading = name | author | year
 
 pub type BadHeader = inner_cr | missing(Heading) | repeated(Heading)
 
-// Both ends are included.
-pub data Years { first: Year, last: Year }
-
 // `years` is none if the label is undated.
 pub data Label { name: [u8], author: [u8], years: Years? }
 
 pub type BadRow = too_many_cells | bad_year
-
-pub fn Years.has(self, year: Year) -> Bool { @first <= year <= @last }
-
-pub fn Years.meets(self, other: Years) -> Bool { @first <= other.last and other.first <= @last }
-
-pub spec fn Years.covers(self, other: Years) -> Bool {
-  @first <= other.first and other.last <= @last
-}
-
-// Returns the shortest range that covers both.
-pub fn Years.joined(self, other: Years) -> Years {
-  Years { first: min(@first, other.first), last: max(@last, other.last) }
-}
 
 pub fn parse(text: [u8]) -> Sheet fails BadHeader {
   // No label is taken for a column name because the line before it ends in CR alone.

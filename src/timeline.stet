@@ -12,11 +12,9 @@ import ./crossing { Direction }
 import ./index { Index }
 import ./lineage
 import ./links { NameId }
-import ./sheet { Years }
 import ./span { Edition }
 import ./trace { Doubt, Origin, Trace }
-
-pub const all_years = Years { first: 1, last: 9999 }
+import ./years { Years, all_years }
 
 // A trace gives these names and marks for each of these years.
 pub data Period { years: Years, names: Set<NameId>, doubts: List<Doubt> }

@@ -1,9 +1,10 @@
 // Decides what to tell of one label, given its readings and what they're traced to.
 import ./checklist { Year }
 import ./links { NameId }
-import ./sheet { BadRow, Years }
+import ./sheet { BadRow }
 import ./timeline { Period }
 import ./trace { Doubt }
+import ./years { Years, all_years }
 
 pub type Status = same | changed | curator | unknown | bad
 
@@ -186,13 +187,24 @@ fn add_reading(periods: [Period], years: Years?, edit names: Set<NameId>, edit n
   if allowed.any(period => period.names != allowed[0].names) { notes.add(:year_matters) }
 }
 
-// An undated label allows the editions that list its reading, whose periods are the ones that
-// aren't marked as unlisted.
+// An undated label allows the editions that list its reading. Which those are is only known from
+// the reading's periods, so it's traced for all years, and `is_allowed` drops those marked as
+// unlisted.
+pub fn years_to_trace(years: Years?) -> Years {
+  claim if years is some(given) {
+    result == given
+  } else {
+    every year: Year { result.has(year) }
+  }
+
+  years else all_years
+}
+
 fn is_allowed(period: Period, years: Years?) -> Bool {
   claim every year: Year {
     if years is some(given) and given.has(year) and period.years.has(year) { result }
   }
 
-  range = years else return not period.doubts.has(:label_unlisted)
-  range.meets(period.years)
+  years_to_trace(years).meets(period.years)
+    and (years is not none or not period.doubts.has(:label_unlisted))
 }
