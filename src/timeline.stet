@@ -1,11 +1,15 @@
-// What a name is traced to from each year that its label could have.
+// What a name is traced to from each year that its label could have. The years are grouped in three
+// ways, each made from the one before:
+// - An era is the years in which one edition is the latest, or all those before the name is first
+//   listed. A trace can't tell them apart.
+// - A stretch is a run of eras that are traced together. One that no label asks about is skipped.
+// - A period is a run of a stretch's eras that turn out to have the same names and marks. Other
+//   modules see only periods.
 //
-// A trace for every edition would be too slow for a drawer. But a trace that reaches an edition
-// with nothing to report goes on just as one that starts there from the same species. So this
-// traces the years that are farthest from the wanted edition first, and reuses what it can.
-//
-// Nothing is reused from one stretch of years to the next. So a stretch that no label asks about is
-// skipped, and that changes no other's periods.
+// A trace for every era would be too slow for a drawer. But a trace that reaches an edition with
+// nothing to report goes on just as one that starts there from the same species. So the eras that
+// are farthest from the wanted edition are traced first, and the others reuse what they can.
+// Nothing is reused from one stretch to the next, so skipping one changes no other's periods.
 import ./checklist { Year }
 import ./column { Damaged }
 import ./crossing { Direction }
@@ -27,14 +31,14 @@ spec fn are_within(periods: [Period], years: Years) -> Bool {
   every period in periods { years.covers(period.years) }
 }
 
-// Years that a trace can't tell apart. `species` are those that it starts with.
+// `is_listed` is whether the era's own edition lists the name. `species` are those that its trace
+// starts with at `origin`, which for an outdated name is the last edition that accepted it.
 data Era { years: Years, is_listed: Bool, origin: Origin, species: List<NameId> }
 
 spec fn is_in_era(eras: [Era], year: Year) -> Bool {
   any era in eras { era.years.has(year) }
 }
 
-// Eras that follow one another, and all their years.
 type Stretch { years: Years, eras: List<Era> }
   claim every era in @eras { @years.covers(era.years) }
 
@@ -160,7 +164,13 @@ fn begins_stretch(index: Index, previous: Era, era: Era) -> Bool fails Damaged {
   if era.species != previous.species { return true }
 
   // Most names have one species, and are traced too quickly for a look at its rows to pay.
-  if era.species is [only] { return only == era.origin.label and now > was + 1 }
+  if era.species is [only] {
+    // An origin stays behind while its name is outdated or left out. So if it jumps over an edition
+    // to one that accepts the name, the name has been accepted again.
+    is_accepted = only == era.origin.label
+    had_lapsed = now > was + 1
+    return is_accepted and had_lapsed
+  }
 
   era.species.any(species => {
     index.links_from(species, was) != index.links_from(species, now)
