@@ -16,8 +16,9 @@ import ./crossing { Direction }
 import ./index { Index }
 import ./lineage
 import ./links { NameId }
+import ./origin { Origin }
 import ./span { Edition }
-import ./trace { Doubt, Origin, Trace }
+import ./trace { Doubt, Trace }
 import ./years { Years, all_years }
 
 // A trace gives these names and marks for each of these years.
@@ -179,7 +180,7 @@ fn begins_stretch(index: Index, previous: Era, era: Era) -> Bool fails Damaged {
 }
 
 // Returns an era for any years before the name is first listed, and one for each edition from then
-// on. Their origins are those of `trace.starting_edition`, found in one pass.
+// on. Their origins are those of `origin.starting_edition`, found in one pass.
 fn eras_of(index: Index, name: NameId) -> List<Era> fails Damaged {
   claim if succeeds {
     every year: Year { is_in_era(result, year) }
