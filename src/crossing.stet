@@ -6,6 +6,7 @@ import ./index { Index }
 import ./lineage { Revision }
 import ./links { NameId }
 import ./span { Edition }
+import ./tie { Tie, TieKind }
 
 pub type Change =
   // in the edition that the trace starts from
@@ -23,17 +24,15 @@ pub type Change =
   | not_yet_listed
   // a name from earlier in the trace leads somewhere new
   | relisted
-  // a species has a name that's left out of the next edition
-  | tied
-  // going forward, a species has a name that was already left out when the trace reached it
-  | still_tied
-  // going forward, a species shares a name with others, and its next listing accepts it
-  | jointly_tied
+  // a name that the species had has come back, and the next step says where it leads
+  | tied(kind: TieKind, last_listed: Edition)
 
-// On reaching `edition`, `name` gave way to `names`, or if it's `tied` or `jointly_tied`, had that
-// name there. If it's `still_tied`, `edition` is the last that listed that name, perhaps under a
-// forerunner of `name`.
+// On reaching `edition`, the trace found that `name` leads to `names`.
 pub data Step { edition: Edition, name: NameId, change: Change, names: List<NameId> }
+
+pub fn Step.of_tie(tie: Tie, edition: Edition) -> Step {
+  Step { edition, name: tie.species, change: :tied(tie.kind, tie.last_listed), names: [tie.name] }
+}
 
 // Whether the step's word and its names say what the index does.
 pub spec fn Step.is_true(self, index: Index) -> Bool {
@@ -54,9 +53,8 @@ pub spec fn Step.is_true(self, index: Index) -> Bool {
     :relisted => any direction: Direction {
       listed_as(index, @name, @edition, direction) returns found and @names == found.keys()
     }
-    :tied => @names is [only] and is_tie(index, only, @name, @edition)
-    :still_tied => @names is [only] and lineage.has_one_meaning(index, only, @edition)
-    :jointly_tied => @names is [only] and lineage.stands_for(index, only, @name, @edition)
+    :tied(kind, last_listed) =>
+      @names is [name] and Tie { kind, name, species: @name, last_listed }.is_true(index)
   }
 }
 
@@ -89,6 +87,11 @@ pub fn Direction.start_of(self, revision: Revision) -> Edition { @opposite().end
 // Returns the edition that's reached.
 pub fn Direction.end_of(self, revision: Revision) -> Edition {
   if self == :forward { revision.later } else { revision.earlier }
+}
+
+// Whether a trace that goes this way reaches the edition after `start`.
+pub fn Direction.is_past(self, edition: Edition, start: Edition) -> Bool {
+  if self == :forward { edition > start } else { edition < start }
 }
 
 pub spec fn Direction.revision_into(self, edition: Edition) -> Revision? {
@@ -211,42 +214,36 @@ pub fn listed_as(index: Index, name: NameId, edition: Edition, direction: Direct
   if direction == :forward { lineage.with_parts(index, names, edition) } else { names }
 }
 
-// Whether the name ties the species to others, in a later edition or an earlier one.
-pub spec fn is_tie(index: Index, name: NameId, species: NameId, edition: Edition) -> Bool {
-  lineage.belongs_to(index, name, species, edition)
-    or lineage.names_taken(index, species, edition) returns names and names.has(name)
-}
-
-// Returns the names that tie a species to others, and that the edition reached leaves out.
+// Returns a species' ties by the names that the edition reached leaves out.
 pub fn ties_left_out(
   index: Index,
   species: NameId,
   revision: Revision,
   direction: Direction,
-) -> List<NameId> fails Damaged {
+) -> List<Tie> fails Damaged {
   claim if succeeds {
-    every name in result { is_tie(index, name, species, direction.start_of(revision)) }
+    every tie in result { tie.species == species and tie.is_true(index) }
   }
 
-  match direction {
+  names = match direction {
     :forward => lineage.names_left_out(index, species, revision)
     :back => lineage.names_taken(index, species, revision.later)
       .filter(name => not index.lists(name, revision.earlier))
   }
+
+  last_listed = direction.start_of(revision)
+  names.map(name => Tie { kind: :direct, name, species, last_listed })
 }
 
-// Returns the species in this edition that such a name leads to, from the last that listed it.
-pub fn tied_by(
-  index: Index,
-  name: NameId,
-  last_listed: Edition,
-  edition: Edition,
-  direction: Direction,
-) -> Set<NameId> fails Damaged {
+// Returns the species that a tie leads to, in the edition that lists its name again.
+pub fn tied_by(index: Index, tie: Tie, edition: Edition, direction: Direction) -> Set<NameId>
+    fails Damaged {
   match direction {
-    :forward => listed_as(index, name, edition, direction)
-    :back =>
-      Set.of(lineage.givers_of(index, name, Revision { earlier: edition, later: last_listed }))
+    :forward => listed_as(index, tie.name, edition, direction)
+    :back => {
+      revision = Revision { earlier: edition, later: tie.last_listed }
+      Set.of(lineage.givers_of(index, tie.name, revision))
+    }
   }
 }
 

@@ -10,11 +10,12 @@ import ./index { Index }
 import ./lineage { Revision, only_one }
 import ./links { NameId }
 import ./span { Edition }
+import ./tie { Tie }
 
 // A species as one edition has it.
 pub data Holder { species: NameId, edition: Edition }
 
-pub data HeldName { name: NameId, last_listed: Edition }
+data HeldName { name: NameId, last_listed: Edition }
 
 // The dormant names of each holder that's been worked out so far. Without this, a trace would read
 // back to the first edition from every edition on its way. `heirs` remembers each heir that took a
@@ -22,7 +23,7 @@ pub data HeldName { name: NameId, last_listed: Edition }
 pub type Dormancy { known: Map<Holder, List<HeldName>>, heirs: Map<Holder, NameId?> }
 
 // Whether each name stood for one species alone, in the edition that's given for it.
-pub spec fn were_undivided(index: Index, names: [HeldName]) -> Bool {
+spec fn were_undivided(index: Index, names: [HeldName]) -> Bool {
   every held in names { lineage.has_one_meaning(index, held.name, held.last_listed) }
 }
 
@@ -32,26 +33,30 @@ pub spec fn Dormancy.is_true(self, index: Index) -> Bool {
 
 pub fn Dormancy.new() -> Dormancy { Dormancy { known: Map(), heirs: Map() } }
 
-pub fn Dormancy.names_with(edit self, index: Index, holder: Holder) -> List<HeldName>
-    fails Damaged {
+// Returns a tie for each name that's dormant with the holder.
+pub fn Dormancy.ties_of(edit self, index: Index, holder: Holder) -> List<Tie> fails Damaged {
   proved require @is_true(index)
-  claim if succeeds { @is_true(index) and were_undivided(index, result) }
+  claim if succeeds {
+    @is_true(index) and every tie in result { tie.species == holder.species and tie.is_true(index) }
+  }
 
   // A holder only waits for those of earlier editions, so this ends.
-  var waiting = List<Holder>()
+  var pending = List<Holder>()
   while not @known.has(holder) {
-    next = waiting.pop() else holder
+    next = pending.pop() else holder
     if @known.has(next) { continue }
     sources = @sources_of(index, next)
     if sources.all(source => @known.has(source)) {
       @known[next] = @inherited(index, next, sources)
     } else {
-      waiting.push(next)
-      waiting.extend(sources)
+      pending.push(next)
+      pending.extend(sources)
     }
   }
 
-  @known[holder]
+  @known[holder].map(held => {
+    Tie { kind: :dormant, name: held.name, species: holder.species, last_listed: held.last_listed }
+  })
 }
 
 // Returns the earlier holders of the names that this one is listed under. Once they're all known,

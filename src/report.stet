@@ -68,8 +68,10 @@ pub fn resolution(index: Index, labels: [NameId], year: Year, wanted: Edition) -
 
 fn write_steps(edit out: List<u8>, index: Index, traced: Trace, years: [Year]) fails Damaged {
   for step in traced.steps {
+    // A tie is dated by the edition in which a curator can find its name.
+    dated = if step.change is :tied(_, last_listed) { last_listed } else { step.edition }
     out.extend(concat([
-      "  {years[step.edition]}  ",
+      "  {years[dated]}  ",
       full_name(index, step.name),
       " {change_text(step.change)}",
     ]))
@@ -119,9 +121,7 @@ table change_text(change: Change) -> Str {
   :merged_from    => "was divided among"
   :not_yet_listed => "wasn't listed"
   :relisted       => "is listed as"
-  :tied           => "is tied to the name"
-  :still_tied     => "is tied to the name"
-  :jointly_tied   => "is tied to the name"
+  :tied(_, _)     => "is tied to the name"
 }
 
 fn doubt_text(doubt: Doubt, years: [Year], label_year: Year) -> Text {

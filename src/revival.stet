@@ -7,22 +7,22 @@ import ./index { Index }
 import ./lineage { Revision }
 import ./links { NameId }
 import ./span { Edition }
+import ./tie { Tie }
 
-// The species shares the name with others in `last_listed`. The next edition that lists the name is
-// `accepted`, which accepts it.
-pub data Revival { name: NameId, species: NameId, last_listed: Edition, accepted: Edition }
+// `accepted` is the next edition that lists the tie's name, and it accepts it.
+pub data Revival { tie: Tie, accepted: Edition }
 
-pub spec fn Revival.is_true(self, index: Index) -> Bool {
-  lineage.stands_for(index, @name, @species, @last_listed)
+pub fn Revival.holder(self) -> Holder {
+  Holder { species: @tie.species, edition: @tie.last_listed }
 }
-
-pub fn Revival.holder(self) -> Holder { Holder { species: @species, edition: @last_listed } }
 
 // Returns the revivals of the names that these species share in the revision's earlier edition.
 pub fn revivals_of(index: Index, species: Set<NameId>, revision: Revision) -> List<Revival>
     fails Damaged {
   claim if succeeds {
-    every revival in result { species.has(revival.species) and revival.is_true(index) }
+    every revival in result {
+      species.has(revival.tie.species) and revival.tie.is_true(index)
+    }
   }
 
   // Each name is looked up once, however many species share it.
@@ -37,7 +37,8 @@ pub fn revivals_of(index: Index, species: Set<NameId>, revision: Revision) -> Li
     if not lineage.accepts(index, name, accepted) { continue }
     for sharer in sharers {
       if species.has(sharer) {
-        found.push(Revival { name, species: sharer, last_listed: revision.earlier, accepted })
+        tie = Tie { kind: :divided, name, species: sharer, last_listed: revision.earlier }
+        found.push(Revival { tie, accepted })
       }
     }
   }

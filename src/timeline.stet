@@ -266,11 +266,13 @@ fn trace_eras(index: Index, eras: [Era], wanted: Edition, direction: Direction) 
 fn can_reuse(traced: Trace, source: Era, era: Era, direction: Direction) -> Bool {
   if era.origin == source.origin { return true }
   if era.species != source.species { return false }
-  traced.steps[1..].all(step => match direction {
+  start = era.origin.edition
+  traced.steps[1..].all(step => match step.change {
     // A name that's left out stays with its species, so a later start has the same ties. One that
     // was divided doesn't.
-    :forward => step.edition > era.origin.edition or step.change is :tied | :still_tied
-    :back => step.edition < era.origin.edition
+    :tied(:direct | :dormant, _) if direction == :forward => true
+    :tied(_, last_listed) => direction.is_past(last_listed, start)
+    else => direction.is_past(step.edition, start)
   })
 }
 

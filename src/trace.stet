@@ -11,6 +11,7 @@ import ./links { NameId }
 import ./origin { Origin, edition_in_force, is_last_to_accept, starting_edition, was_listed }
 import ./revival { Revival, revivals_of }
 import ./span { Edition }
+import ./tie { Tie, Waiting }
 
 // Why a curator has to look at the specimen.
 pub type Doubt =
@@ -30,17 +31,13 @@ spec fn Doubt.is_on_way(self, from: Edition, to: Edition) -> Bool {
   }
 }
 
-// The names that tied a species on the way to others, and that no edition has listed since. Each
-// has the step that says so, which is only shown if the name comes back and leads somewhere new.
-type LeftOut = Map<NameId, Step>
-
 // `names` are the accepted names that fit in the last edition reached.
 pub type Trace {
   pub readonly names: Set<NameId>,
   pub readonly steps: List<Step>,
   pub readonly doubts: List<Doubt>,
   trail: Set<NameId>,  // the label's name, and every name that has fitted since
-  left_out: LeftOut = Map(),
+  waiting: Waiting = Waiting.new(),
 }
   // Anything but exactly one name is marked for a curator.
   claim @names.size == 1 or not @doubts.is_empty()
@@ -49,7 +46,7 @@ pub type Trace {
   claim not @steps.is_empty() and are_joined(@steps)
   claim every name in @names { lead_to(@steps, name) }
   claim every name in @trail { name == @steps[0].name or lead_to(@steps, name) }
-  claim every name, step in @left_out { lead_to(@steps, step.name) and step.names.has(name) }
+  claim every _, tie in @waiting.ties { lead_to(@steps, tie.species) }
   // The label is looked up in every edition.
   claim @trail.has(@steps[0].name)
 
@@ -116,10 +113,6 @@ pub spec fn Trace.has_true_steps(self, index: Index) -> Bool {
   every step in @steps { step.is_true(index) }
 }
 
-spec fn are_true(index: Index, left_out: LeftOut) -> Bool {
-  every _, step in left_out { step.is_true(index) }
-}
-
 pub fn follow(index: Index, label: NameId, year: Year, wanted: Edition) -> Trace fails Damaged {
   // A split gives every successor, and is marked for a curator even if it's undone later.
   claim if succeeds {
@@ -175,7 +168,7 @@ pub fn follow(index: Index, label: NameId, year: Year, wanted: Edition) -> Trace
     invariant trace.has_true_steps(index) and trace.steps[0].name == label
     invariant trace.steps[0].edition == start
     invariant trace.doubts.has(:label_unlisted) != is_listed
-    invariant are_true(index, trace.left_out) and dormant.is_true(index)
+    invariant trace.waiting.is_true(index) and dormant.is_true(index)
     invariant trace.has_met(index, revivals)
     invariant trace.is_complete(index, origin, at)
     invariant every doubt in trace.doubts { doubt.is_on_way(start, at) }
@@ -199,7 +192,7 @@ pub fn follow(index: Index, label: NameId, year: Year, wanted: Edition) -> Trace
 
 fn Trace.start(index: Index, origin: Origin, is_label_listed: Bool) -> Trace fails Damaged {
   claim if succeeds {
-    result.steps[0].edition == origin.edition and result.left_out.is_empty()
+    result.steps[0].edition == origin.edition and result.waiting.ties.is_empty()
   }
 
   claim if succeeds { result.doubts.has(:label_unlisted) != is_label_listed }
@@ -282,25 +275,19 @@ fn doubt_about(before: Size, now: Size, edition: Edition, direction: Direction) 
 // cost a trace an answer just by not repeating a synonym.
 fn Trace.tie_dormant_names(edit self, index: Index, edition: Edition, edit dormant: Dormancy)
     fails Damaged {
-  proved require dormant.is_true(index) and are_true(index, @left_out)
-  claim if succeeds { dormant.is_true(index) and are_true(index, @left_out) }
-  claim identical(self, Trace { ..old self, left_out: @left_out })
+  proved require dormant.is_true(index) and @waiting.is_true(index)
+  claim if succeeds { dormant.is_true(index) and @waiting.is_true(index) }
+  claim identical(self, Trace { ..old self, waiting: @waiting })
 
   for species in @names {
-    for held in dormant.names_with(index, Holder { species, edition }) {
-      if @left_out.get(held.name)?.change == :tied { continue }
-      @left_out[held.name] = Step {
-        edition: held.last_listed,
-        name: species,
-        change: :still_tied,
-        names: [held.name],
-      }
-    }
+    for tie in dormant.ties_of(index, Holder { species, edition }) { @waiting.add(tie) }
   }
 }
 
 spec fn Trace.has_met(self, index: Index, revivals: [Revival]) -> Bool {
-  every each in revivals { lead_to(@steps, each.species) and each.is_true(index) }
+  every each in revivals {
+    lead_to(@steps, each.tie.species) and each.tie.is_true(index)
+  }
 }
 
 // Ties the divided names that the later edition accepts to the species on the way that had them.
@@ -312,12 +299,12 @@ fn Trace.tie_revived_names(
   edit revivals: List<Revival>,
   edit dormant: Dormancy,
 ) fails Damaged {
-  proved require dormant.is_true(index) and are_true(index, @left_out) and @has_met(index, revivals)
+  proved require dormant.is_true(index) and @waiting.is_true(index) and @has_met(index, revivals)
   claim if succeeds {
-    dormant.is_true(index) and are_true(index, @left_out) and @has_met(index, revivals)
+    dormant.is_true(index) and @waiting.is_true(index) and @has_met(index, revivals)
   }
 
-  claim identical(self, Trace { ..old self, left_out: @left_out })
+  claim identical(self, Trace { ..old self, waiting: @waiting })
 
   revivals.append(revivals_of(index, @names, revision))
 
@@ -327,44 +314,33 @@ fn Trace.tie_revived_names(
     if each.accepted != revision.later { continue }
     counts = carries_on.get(each.holder()) else has_other_tie(index, each, revivals, edit dormant)
     carries_on[each.holder()] = counts
-    if counts { @tie_revived_name(each) }
+    if counts { @waiting.add(each.tie) }
   }
 
   revivals.retain(each => each.accepted != revision.later or carries_on.get(each.holder()) == true)
-}
-
-fn Trace.tie_revived_name(edit self, revival: Revival) {
-  proved require lead_to(@steps, revival.species)
-
-  @left_out[revival.name] = Step {
-    edition: revival.last_listed,
-    name: revival.species,
-    change: :jointly_tied,
-    names: [revival.name],
-  }
 }
 
 // Whether the species has a name in the edition of the revival anyway. It's traced by itself, since
 // other species that fit may carry on where it doesn't.
 fn has_other_tie(index: Index, due: Revival, revivals: [Revival], edit dormant: Dormancy) -> Bool
     fails Damaged {
-  proved require dormant.is_true(index) and every each in revivals { each.is_true(index) }
+  proved require dormant.is_true(index) and every each in revivals { each.tie.is_true(index) }
   claim if succeeds { dormant.is_true(index) }
 
-  if index.lists(due.species, due.accepted) { return true }
+  if index.lists(due.tie.species, due.accepted) { return true }
 
-  origin = Origin { label: due.species, edition: due.last_listed, is_after_label: false }
+  origin = Origin { label: due.tie.species, edition: due.tie.last_listed, is_after_label: false }
   var alone = Trace.start(index, origin, true)
-  for at in due.last_listed..due.accepted {
-    invariant are_true(index, alone.left_out) and dormant.is_true(index)
+  for at in due.tie.last_listed..due.accepted {
+    invariant alone.waiting.is_true(index) and dormant.is_true(index)
 
     revision = Revision { earlier: at, later: at + 1 }
     alone.tie_dormant_names(index, at, edit dormant)
     for earlier in revivals {
       if earlier.accepted < due.accepted
-          and earlier.last_listed == at
-          and alone.names.has(earlier.species) {
-        alone.tie_revived_name(earlier)
+          and earlier.tie.last_listed == at
+          and alone.names.has(earlier.tie.species) {
+        alone.waiting.add(earlier.tie)
       }
     }
 
@@ -396,8 +372,8 @@ spec fn Trace.is_followed_by(
 
 // Moves the trace to the neighboring edition.
 fn Trace.cross(edit self, index: Index, revision: Revision, direction: Direction) fails Damaged {
-  proved require revision.later == revision.earlier + 1 and are_true(index, @left_out)
-  claim if succeeds { are_true(index, @left_out) }
+  proved require revision.later == revision.earlier + 1 and @waiting.is_true(index)
+  claim if succeeds { @waiting.is_true(index) }
   claim if succeeds {
     (old self).is_followed_by(index, @steps, @names, revision, direction)
   }
@@ -450,17 +426,17 @@ fn Trace.cross(edit self, index: Index, revision: Revision, direction: Direction
   }
 
   // An edition that says nothing of a name doesn't cut the tie that it made.
-  var left_out = newly_left_out(index, @names, reached, revision, direction)
-  for name, step in @left_out {
+  var waiting = newly_left_out(index, @names, reached, revision, direction)
+  for _, tie in @waiting.ties {
     invariant (old self).is_followed_by(index, @steps, reached, revision, direction)
     invariant every was in @names { has_neighbors(index, reached, was, revision, direction) }
     invariant lineage.has_meanings(index, reached, @steps[0].name, edition)
 
-    if not index.lists(name, edition) {
-      left_out[name] = step
-    } else if not reached.has_all(crossing.tied_by(index, name, step.edition, edition, direction)) {
-      @steps.push(step)
-      take_up(index, name, edition, direction, edit reached, edit @steps)
+    if not index.lists(tie.name, edition) {
+      waiting.add(tie)
+    } else if not reached.has_all(crossing.tied_by(index, tie, edition, direction)) {
+      @steps.push(Step.of_tie(tie, edition))
+      take_up(index, tie.name, edition, direction, edit reached, edit @steps)
     }
   }
 
@@ -470,7 +446,7 @@ fn Trace.cross(edit self, index: Index, revision: Revision, direction: Direction
 
   @trail.add_all(reached)
   @names = reached
-  @left_out = left_out
+  @waiting = waiting
 }
 
 // Returns the names that tie these species to others, and that the edition reached doesn't list.
@@ -480,21 +456,18 @@ fn newly_left_out(
   reached: Set<NameId>,
   revision: Revision,
   direction: Direction,
-) -> LeftOut fails Damaged {
+) -> Waiting fails Damaged {
   claim if succeeds {
-    are_true(index, result)
-      and every name, step in result { names.has(step.name) and step.names.has(name) }
+    result.is_true(index) and every _, tie in result.ties { names.has(tie.species) }
   }
 
   edition = direction.start_of(revision)
-  var left_out = Map<NameId, Step>()
+  var waiting = Waiting.new()
   for species in names {
     // Most species carry on, and have no other name.
     if reached.has(species) and index.links_to(species, edition).is_empty() { continue }
-    for name in crossing.ties_left_out(index, species, revision, direction) {
-      left_out[name] = Step { edition, name: species, change: :tied, names: [name] }
-    }
+    for tie in crossing.ties_left_out(index, species, revision, direction) { waiting.add(tie) }
   }
 
-  left_out
+  waiting
 }

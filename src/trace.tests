@@ -8,7 +8,12 @@ fn traced(editions: [Text], label: Str, year: Year, wanted: Edition) -> Outcome 
   index = index.open(file)
   trace = follow(index, id_of(index, label) else panic("the label is listed"), year, wanted)
   steps = trace.steps.map(step => {
-    "{step.edition} {short_form(index, step.name)} {step.change.name} ({short_forms(index, step.names)})"
+    (dated, word) = match step.change {
+      :tied(kind, last_listed) => (last_listed, "{kind.name} tie")
+      else => (step.edition, "{step.change}")
+    }
+
+    "{dated} {short_form(index, step.name)} {word} ({short_forms(index, step.names)})"
   })
 
   Outcome {
@@ -71,7 +76,7 @@ test "a name that's left out is taken up when it comes back" {
 test "a split or a merger is found though an edition between leaves the synonym out" {
   expect traced(["a; x synonym-of a", "a", "a; x"], "a", 1900, 2) == Outcome {
     names: "a x",
-    steps: "0 a accepted (a), 0 a tied (x), 2 x relisted (x)",
+    steps: "0 a accepted (a), 0 a direct tie (x), 2 x relisted (x)",
     doubts: [:split(2)],
   }
 
@@ -101,12 +106,12 @@ test "a name that's left out follows its species through renamings and mergers" 
   ]
   expect traced(editions, "b", 1910, 3) == Outcome {
     names: "c x",
-    steps: "1 b accepted (b), 2 b merged (c), 0 c still_tied (x), 3 x relisted (x)",
+    steps: "1 b accepted (b), 2 b merged (c), 0 c dormant tie (x), 3 x relisted (x)",
     doubts: [:split(3)],
   }
 
   expect traced(editions, "c", each(1900, 1920), 3).names == "c x"
-  expect traced(editions, "a", 1900, 3).steps.ends_with("0 a tied (x), 3 x relisted (x)")
+  expect traced(editions, "a", 1900, 3).steps.ends_with("0 a direct tie (x), 3 x relisted (x)")
 }
 
 test "a name that's left out follows a species that only carries on by a synonym" {
@@ -167,7 +172,7 @@ test "a divided name waits for a trace that had its species, and not for a later
   editions: List<Text> = [shared_x, "b; c; a synonym-of c", "b; c; p; x; x partly p"]
   expect traced(editions, "a", 1900, 2) == Outcome {
     names: "c p x",
-    steps: "0 a accepted (a), 1 a renamed (c), 0 a jointly_tied (x), 2 x relisted (p x)",
+    steps: "0 a accepted (a), 1 a renamed (c), 0 a divided tie (x), 2 x relisted (p x)",
     doubts: [:split(2)],
   }
 
