@@ -1,6 +1,6 @@
 import ./generated { Checklist, index_of, species_for }
 import ./samples { between_bars, edition, history_file, id_of, index_file }
-import ./trace
+import ./walk
 
 fn resolved(index: Index, rows: [u8], wanted: Edition) -> Report {
   text = concat(["name\tauthor\tyear\n", rows])
@@ -56,7 +56,7 @@ fn expected_cells(index: Index, lists: [Checklist], label: Drawn, wanted: Editio
     var answers = Set<Text>()
     for year in 1898..=1905 {
       if not label.allows(lists, number, year) { continue }
-      traced = trace.follow(index, id, year, wanted)
+      traced = walk.follow(index, id, year, wanted)
       answer = traced.names.map(each => plain_name(index, each))
       answers.add(plain_list(answer))
       names.append(answer)

@@ -8,6 +8,7 @@ import ./index { Index }
 import ./samples { id_of, short_form }
 import ./span { Edition }
 import ./trace { Trace }
+import ./walk
 
 // An edition that says nothing of a name changes nothing.
 test "two species that a name joins are found from each other, whoever leaves it out between" (
@@ -133,5 +134,5 @@ test "an outdated name gets the names and marks of a label from the last edition
 
 // Returns none if no edition lists the label's name.
 fn trace_of(packed: Index, label: Int, from: Int, to: Int) -> Trace? {
-  trace.follow(packed, try id_of(packed, names[label]), Year(1900 + from), Edition(to))
+  walk.follow(packed, try id_of(packed, names[label]), Year(1900 + from), Edition(to))
 }

@@ -6,7 +6,7 @@ import ./generated {
 import ./index
 import ./samples { id_of, short_form }
 import ./span { Edition }
-import ./trace
+import ./walk
 
 fn gives_name(earlier: Checklist, from: Int, later: Checklist, to: Int) -> Bool {
   those(n => species_for(earlier, n) == [from]).any(n => species_and_parts(later, n).has(to))
@@ -141,7 +141,7 @@ test "every trace agrees with the model" (lists: [Checklist; 5]) {
     expect (label is none) == lists.all(list => species_for(list, number).is_empty())
     for from in 0..lists.size {
       for to in 0..lists.size {
-        traced = trace.follow(packed, label else continue, Year(1900 + from), Edition(to))
+        traced = walk.follow(packed, label else continue, Year(1900 + from), Edition(to))
         found = traced.names.map(id => short_form(packed, id)).sorted()
         expect (found, not traced.doubts.is_empty()) == expected(lists, number, from, to)
       }

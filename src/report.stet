@@ -7,6 +7,7 @@ import ./lineage
 import ./links { NameId }
 import ./span { Edition }
 import ./trace { Doubt, Trace }
+import ./walk
 
 // `summary` is a line for standard error.
 pub data Report { text: List<u8>, needs_curator: Bool = false, summary: Text? = none }
@@ -37,20 +38,20 @@ pub fn resolution(index: Index, labels: [NameId], year: Year, wanted: Edition) -
   // A report that isn't marked has exactly one name in it, which the edition accepts.
   claim if succeeds and not result.needs_curator {
     every label in labels {
-      names = trace.follow(index, label, year, wanted).names
+      names = walk.follow(index, label, year, wanted).names
       names.size == 1 and lineage.are_accepted(index, names, wanted)
     }
   }
 
   // A trace's mark always reaches the report, and the report adds none but the one for authors.
   claim if succeeds and labels is [label] {
-    result.needs_curator == not trace.follow(index, label, year, wanted).doubts.is_empty()
+    result.needs_curator == not walk.follow(index, label, year, wanted).doubts.is_empty()
   }
 
   years = index.years()
   var out = List<u8>(), needs_curator = labels.size > 1
   for number, label in labels {
-    traced = trace.follow(index, label, year, wanted)
+    traced = walk.follow(index, label, year, wanted)
     if number > 0 { out.push('\n') }
     out.extend(concat([full_name(index, label), ", on a label of {year}\n"]))
     write_steps(edit out, index, traced, years)

@@ -6,7 +6,7 @@ import ./index { Index }
 import ./links { NameId }
 import ./samples { history_file, id_of, short_form }
 import ./span { Edition }
-import ./trace
+import ./walk
 
 const population_count = 5
 
@@ -98,7 +98,7 @@ fn check_specimens(revisions: [Revision]) {
     for from, labeled in namings {
       label = id_of(packed, "{labeled[population]}") else panic("an accepted name is listed")
       for to, truth in namings {
-        traced = trace.follow(packed, label, Year(1900 + from), Edition(to))
+        traced = walk.follow(packed, label, Year(1900 + from), Edition(to))
         names = traced.names.map(name => short_form(packed, name))
         expect names.has("{truth[population]}")
         expect names.all(name => truth.any(accepted => name == "{accepted}"))

@@ -19,6 +19,7 @@ import ./links { NameId }
 import ./origin { Origin }
 import ./span { Edition }
 import ./trace { Doubt, Trace }
+import ./walk
 import ./years { Years, all_years }
 
 // A trace gives these names and marks for each of these years.
@@ -253,7 +254,7 @@ fn trace_eras(index: Index, eras: [Era], wanted: Edition, direction: Direction) 
     if latest is some((source, traced)) and can_reuse(traced, source, era, direction) {
       add_period(edit periods, era, traced, source.origin.edition)
     } else {
-      fresh = trace.follow(index, era.origin.label, era.years.first, wanted)
+      fresh = walk.follow(index, era.origin.label, era.years.first, wanted)
       add_period(edit periods, era, fresh, era.origin.edition)
       latest = (era, fresh)
     }

@@ -1,5 +1,6 @@
 import ./generated { Checklist, Entry, Number, index_of }
 import ./samples { between_bars, dated_file, history_file, id_of }
+import ./walk
 
 // Each year has just one period, which has the names and marks that a trace gives, whether or not
 // other years are asked about.
@@ -10,7 +11,7 @@ fn check_against_traces(file: [u8], years: [Year]) {
     for wanted in 0..=index.newest {
       all = periods_of(index, name, [all_years], wanted)
       for year in years {
-        traced = trace.follow(index, name, year, wanted)
+        traced = walk.follow(index, name, year, wanted)
         for periods in [all, periods_of(index, name, [Years { first: year, last: year }], wanted)] {
           found = periods.filter(period => period.years.has(year))
           expect found.map(period => (period.names, period.doubts))

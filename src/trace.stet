@@ -1,15 +1,13 @@
-// Follows a label's name from the edition that it was taken from to another, one edition at a time.
+// What a trace has found so far, and how it crosses to a neighboring edition.
 must not panic
 
-import ./checklist { Year }
 import ./column { Damaged }
 import ./crossing { Change, Direction, Step, NeighborCounts, gives_way, has_neighbors }
 import ./dormancy { Dormancy, Holder }
 import ./index { Index }
 import ./lineage { Revision }
 import ./links { NameId }
-import ./origin { Origin, edition_in_force, is_last_to_accept, starting_edition, was_listed }
-import ./revival { Revival, revivals_of }
+import ./origin { Origin }
 import ./span { Edition }
 import ./tie { Tie, Waiting }
 
@@ -22,7 +20,7 @@ pub type Doubt =
 
 // Whether a trace from one edition to another could have met this. A split is only met at the start
 // or going forward, and a merger only going back.
-spec fn Doubt.is_on_way(self, from: Edition, to: Edition) -> Bool {
+pub spec fn Doubt.is_on_way(self, from: Edition, to: Edition) -> Bool {
   match self {
     :label_unlisted => true
     :split(edition) => edition == from or from < edition <= to
@@ -37,7 +35,7 @@ pub type Trace {
   pub readonly steps: List<Step>,
   pub readonly doubts: List<Doubt>,
   trail: Set<NameId>,  // the label's name, and every name that has fitted since
-  waiting: Waiting = Waiting.new(),
+  pub readonly waiting: Waiting = Waiting.new(),
 }
   // Anything but exactly one name is marked for a curator.
   claim @names.size == 1 or not @doubts.is_empty()
@@ -113,84 +111,7 @@ pub spec fn Trace.has_true_steps(self, index: Index) -> Bool {
   every step in @steps { step.is_true(index) }
 }
 
-pub fn follow(index: Index, label: NameId, year: Year, wanted: Edition) -> Trace fails Damaged {
-  // A split gives every successor, and is marked for a curator even if it's undone later.
-  claim if succeeds {
-    edition = starting_edition(index, label, year)
-    is_after_label = index.years()[edition] > year
-    result.is_complete(index, Origin { label, edition, is_after_label }, wanted)
-  }
-
-  // A label is read by the latest edition that its writer could have taken the name from.
-  claim if succeeds {
-    is_last_to_accept(index, label, year, result.steps[0].edition)
-  }
-
-  // The first step is in the starting edition.
-  claim if succeeds {
-    result.steps[0].edition == starting_edition(index, label, year)
-  }
-
-  // A name that the label's own edition lacks is marked, but one that's only outdated isn't.
-  claim if succeeds {
-    has_row = edition_in_force(index.years(), year) is some(own)
-      and Edition.of(own) is some(edition)
-      and not index.has_no_row(label, edition)
-    result.doubts.has(:label_unlisted) != has_row
-  }
-
-  // No mark blames an edition that wasn't on the way, or takes a merger for a split.
-  claim if succeeds {
-    every doubt in result.doubts {
-      doubt.is_on_way(starting_edition(index, label, year), wanted)
-    }
-  }
-
-  // Whatever came between, nothing is missed that the wanted edition itself lists the label as.
-  claim if succeeds { lineage.has_meanings(index, result.names, label, wanted) }
-
-  // Every answer is a name that the edition accepts.
-  claim if succeeds { lineage.are_accepted(index, result.names, wanted) }
-
-  // The steps, which every Trace joins up, begin at the label, and each has the right words.
-  claim if succeeds {
-    result.has_true_steps(index) and result.steps[0].name == label
-  }
-
-  start = starting_edition(index, label, year)
-  years = index.years()
-  origin = Origin { label, edition: start, is_after_label: years[start] > year }
-  is_listed = was_listed(index, label, year)
-  var trace = Trace.start(index, origin, is_listed)
-  var at = start, dormant = Dormancy.new(), revivals = List<Revival>()
-  while at != wanted {
-    invariant start <= at <= wanted or wanted <= at <= start
-    invariant trace.has_true_steps(index) and trace.steps[0].name == label
-    invariant trace.steps[0].edition == start
-    invariant trace.doubts.has(:label_unlisted) != is_listed
-    invariant trace.waiting.is_true(index) and dormant.is_true(index)
-    invariant trace.has_met(index, revivals)
-    invariant trace.is_complete(index, origin, at)
-    invariant every doubt in trace.doubts { doubt.is_on_way(start, at) }
-    invariant lineage.are_accepted(index, trace.names, at)
-    invariant lineage.has_meanings(index, trace.names, label, at)
-
-    if at < wanted {
-      revision = Revision { earlier: at, later: at + 1 }
-      trace.tie_dormant_names(index, at, edit dormant)
-      trace.tie_revived_names(index, revision, edit revivals, edit dormant)
-      trace.cross(index, revision, :forward)
-      at += 1
-    } else {
-      trace.cross(index, Revision { earlier: at - 1, later: at }, :back)
-      at -= 1
-    }
-  }
-
-  trace
-}
-
-fn Trace.start(index: Index, origin: Origin, is_label_listed: Bool) -> Trace fails Damaged {
+pub fn Trace.start(index: Index, origin: Origin, is_label_listed: Bool) -> Trace fails Damaged {
   claim if succeeds {
     result.steps[0].edition == origin.edition and result.waiting.ties.is_empty()
   }
@@ -270,84 +191,29 @@ fn doubt_about(before: Size, now: Size, edition: Edition, direction: Direction) 
   none
 }
 
-// Ties the species that fit to the names that this edition already leaves out. Like any other tie,
-// one lasts until its name is listed, even if the species has no heir. Otherwise an edition could
-// cost a trace an answer just by not repeating a synonym.
-fn Trace.tie_dormant_names(edit self, index: Index, edition: Edition, edit dormant: Dormancy)
-    fails Damaged {
-  proved require dormant.is_true(index) and @waiting.is_true(index)
-  claim if succeeds { dormant.is_true(index) and @waiting.is_true(index) }
+pub spec fn Trace.has_met(self, species: NameId) -> Bool { lead_to(@steps, species) }
+
+// Before a crossing forward, adds the ties that its two editions don't show: those of the dormant
+// names of the species that fit, and `revived`. Like any other tie, one lasts until its name is
+// listed, even if the species has no heir. Otherwise an edition could cost a trace an answer just
+// by not repeating a synonym.
+fn Trace.gather_ties(
+  edit self,
+  index: Index,
+  edition: Edition,
+  revived: [Tie],
+  edit dormancy: Dormancy,
+) fails Damaged {
+  proved require dormancy.is_true(index) and @waiting.is_true(index)
+  proved require every tie in revived { @has_met(tie.species) and tie.is_true(index) }
+  claim if succeeds { dormancy.is_true(index) and @waiting.is_true(index) }
   claim identical(self, Trace { ..old self, waiting: @waiting })
 
   for species in @names {
-    for tie in dormant.ties_of(index, Holder { species, edition }) { @waiting.add(tie) }
-  }
-}
-
-spec fn Trace.has_met(self, index: Index, revivals: [Revival]) -> Bool {
-  every each in revivals {
-    lead_to(@steps, each.tie.species) and each.tie.is_true(index)
-  }
-}
-
-// Ties the divided names that the later edition accepts to the species on the way that had them.
-// `revivals` has those that are still to come, and those that have made a tie.
-fn Trace.tie_revived_names(
-  edit self,
-  index: Index,
-  revision: Revision,
-  edit revivals: List<Revival>,
-  edit dormant: Dormancy,
-) fails Damaged {
-  proved require dormant.is_true(index) and @waiting.is_true(index) and @has_met(index, revivals)
-  claim if succeeds {
-    dormant.is_true(index) and @waiting.is_true(index) and @has_met(index, revivals)
+    for tie in dormancy.ties_of(index, Holder { species, edition }) { @waiting.add(tie) }
   }
 
-  claim identical(self, Trace { ..old self, waiting: @waiting })
-
-  revivals.append(revivals_of(index, @names, revision))
-
-  // Such a name is never a species' only tie. That's found out once, however many names it had.
-  var carries_on = Map<Holder, Bool>()
-  for each in revivals {
-    if each.accepted != revision.later { continue }
-    counts = carries_on.get(each.holder()) else has_other_tie(index, each, revivals, edit dormant)
-    carries_on[each.holder()] = counts
-    if counts { @waiting.add(each.tie) }
-  }
-
-  revivals.retain(each => each.accepted != revision.later or carries_on.get(each.holder()) == true)
-}
-
-// Whether the species has a name in the edition of the revival anyway. It's traced by itself, since
-// other species that fit may carry on where it doesn't.
-fn has_other_tie(index: Index, due: Revival, revivals: [Revival], edit dormant: Dormancy) -> Bool
-    fails Damaged {
-  proved require dormant.is_true(index) and every each in revivals { each.tie.is_true(index) }
-  claim if succeeds { dormant.is_true(index) }
-
-  if index.lists(due.tie.species, due.accepted) { return true }
-
-  origin = Origin { label: due.tie.species, edition: due.tie.last_listed, is_after_label: false }
-  var alone = Trace.start(index, origin, true)
-  for at in due.tie.last_listed..due.accepted {
-    invariant alone.waiting.is_true(index) and dormant.is_true(index)
-
-    revision = Revision { earlier: at, later: at + 1 }
-    alone.tie_dormant_names(index, at, edit dormant)
-    for earlier in revivals {
-      if earlier.accepted < due.accepted
-          and earlier.tie.last_listed == at
-          and alone.names.has(earlier.tie.species) {
-        alone.waiting.add(earlier.tie)
-      }
-    }
-
-    alone.cross(index, revision, :forward)
-  }
-
-  not alone.names.is_empty()
+  for tie in revived { @waiting.add(tie) }
 }
 
 // What's true all the way through `cross`, of the steps so far and the names that they've reached.
@@ -370,10 +236,19 @@ spec fn Trace.is_followed_by(
     }
 }
 
-// Moves the trace to the neighboring edition.
-fn Trace.cross(edit self, index: Index, revision: Revision, direction: Direction) fails Damaged {
-  proved require revision.later == revision.earlier + 1 and @waiting.is_true(index)
-  claim if succeeds { @waiting.is_true(index) }
+// Moves the trace to the neighboring edition. `revived` and `dormancy` only count going forward.
+pub fn Trace.cross(
+  edit self,
+  index: Index,
+  revision: Revision,
+  direction: Direction,
+  revived: [Tie],
+  edit dormancy: Dormancy,
+) fails Damaged {
+  proved require revision.later == revision.earlier + 1
+  proved require dormancy.is_true(index) and @waiting.is_true(index)
+  proved require every tie in revived { @has_met(tie.species) and tie.is_true(index) }
+  claim if succeeds { dormancy.is_true(index) and @waiting.is_true(index) }
   claim if succeeds {
     (old self).is_followed_by(index, @steps, @names, revision, direction)
   }
@@ -397,6 +272,10 @@ fn Trace.cross(edit self, index: Index, revision: Revision, direction: Direction
 
   // An edition in which one name fits adds no mark.
   claim if succeeds and @names.size == 1 { @doubts == old @doubts }
+
+  if direction == :forward {
+    @gather_ties(index, revision.earlier, revived, edit dormancy)
+  }
 
   edition = direction.end_of(revision)
   var reached = Set<NameId>(), counts: NeighborCounts = Map()

@@ -1,4 +1,5 @@
 import ./samples { history_file, id_of, short_form, short_forms }
+import ./trace { Doubt }
 
 data Outcome { names: Text, steps: Text, doubts: List<Doubt> = [] }
 
