@@ -193,30 +193,7 @@ fn doubt_about(before: Size, now: Size, edition: Edition, direction: Direction) 
 
 pub spec fn Trace.has_met(self, species: NameId) -> Bool { lead_to(@steps, species) }
 
-// Before a crossing forward, adds the ties that its two editions don't show: those of the dormant
-// names of the species that fit, and `revived`. Like any other tie, one lasts until its name is
-// listed, even if the species has no heir. Otherwise an edition could cost a trace an answer just
-// by not repeating a synonym.
-fn Trace.gather_ties(
-  edit self,
-  index: Index,
-  edition: Edition,
-  revived: [Tie],
-  edit dormancy: Dormancy,
-) fails Damaged {
-  proved require dormancy.is_true(index) and @waiting.is_true(index)
-  proved require every tie in revived { @has_met(tie.species) and tie.is_true(index) }
-  claim if succeeds { dormancy.is_true(index) and @waiting.is_true(index) }
-  claim identical(self, Trace { ..old self, waiting: @waiting })
-
-  for species in @names {
-    for tie in dormancy.ties_of(index, Holder { species, edition }) { @waiting.add(tie) }
-  }
-
-  for tie in revived { @waiting.add(tie) }
-}
-
-// What's true all the way through `cross`, of the steps so far and the names that they've reached.
+// What's true of the steps after a crossing, and of the names that it has reached.
 spec fn Trace.is_followed_by(
   self,
   index: Index,
@@ -277,7 +254,59 @@ pub fn Trace.cross(
     @gather_ties(index, revision.earlier, revived, edit dormancy)
   }
 
+  var reached = @follow_species(index, revision, direction)
+  @follow_trail(index, revision, direction, edit reached)
+  @follow_ties(index, revision, direction, edit reached)
+
   edition = direction.end_of(revision)
+  if doubt_about(@names.size, reached.size, edition, direction) is some(doubt) {
+    @doubts.push(doubt)
+  }
+
+  @trail.add_all(reached)
+  @names = reached
+}
+
+// Before a crossing forward, adds the ties that its two editions don't show: those of the dormant
+// names of the species that fit, and `revived`. Like any other tie, one lasts until its name is
+// listed, even if the species has no heir. Otherwise an edition could cost a trace an answer just
+// by not repeating a synonym.
+fn Trace.gather_ties(
+  edit self,
+  index: Index,
+  edition: Edition,
+  revived: [Tie],
+  edit dormancy: Dormancy,
+) fails Damaged {
+  proved require dormancy.is_true(index) and @waiting.is_true(index)
+  proved require every tie in revived { @has_met(tie.species) and tie.is_true(index) }
+  claim if succeeds { dormancy.is_true(index) and @waiting.is_true(index) }
+  claim identical(self, Trace { ..old self, waiting: @waiting })
+
+  for species in @names {
+    for tie in dormancy.ties_of(index, Holder { species, edition }) { @waiting.add(tie) }
+  }
+
+  for tie in revived { @waiting.add(tie) }
+}
+
+// Returns what the species that fit give way to, and adds a step for each that changes.
+fn Trace.follow_species(
+  edit self,
+  index: Index,
+  revision: Revision,
+  direction: Direction,
+) -> Set<NameId> fails Damaged {
+  proved require revision.later == revision.earlier + 1
+  claim identical(self, Trace { ..old self, steps: @steps })
+  claim if succeeds {
+    (old self).is_followed_by(index, @steps, result, revision, direction)
+  }
+
+  claim if succeeds {
+    every was in @names { has_neighbors(index, result, was, revision, direction) }
+  }
+
   var reached = Set<NameId>(), counts: NeighborCounts = Map()
   for name in @names {
     invariant crossing.are_counted(index, counts, revision, direction)
@@ -294,22 +323,75 @@ pub fn Trace.cross(
     }
   }
 
-  // An edition may leave a name out, and a later one take it up again.
-  for name in @trail {
-    invariant (old self).is_followed_by(index, @steps, reached, revision, direction)
-    invariant every was in @names { has_neighbors(index, reached, was, revision, direction) }
-    invariant _rest.has(@steps[0].name)
-      or lineage.has_meanings(index, reached, @steps[0].name, edition)
+  reached
+}
 
-    take_up(index, name, edition, direction, edit reached, edit @steps)
+// Whether true steps have been added that lead to every name in `reached` that wasn't in `before`.
+spec fn Trace.is_extended_by(
+  self,
+  index: Index,
+  steps: [Step],
+  before: Set<NameId>,
+  reached: Set<NameId>,
+  edition: Edition,
+) -> Bool {
+  @steps.is_prefix_of(steps)
+    and are_joined(steps)
+    and (every at in @steps.size..steps.size { steps[at].is_true(index) })
+    and reached.has_all(before)
+    and lineage.are_accepted(index, reached, edition)
+    and every name in reached {
+      before.has(name) or any at in @steps.size..steps.size { steps[at].names.has(name) }
+    }
+}
+
+// Looks up each name that has fitted, since an edition may leave one out and a later one list it.
+fn Trace.follow_trail(
+  edit self,
+  index: Index,
+  revision: Revision,
+  direction: Direction,
+  edit reached: Set<NameId>,
+) fails Damaged {
+  spec end = direction.end_of(revision)
+  proved require lineage.are_accepted(index, reached, end)
+  claim identical(self, Trace { ..old self, steps: @steps })
+  claim if succeeds {
+    (old self).is_extended_by(index, @steps, old reached, reached, end)
   }
 
-  // An edition that says nothing of a name doesn't cut the tie that it made.
+  claim if succeeds { lineage.has_meanings(index, reached, @steps[0].name, end) }
+
+  for name in @trail {
+    invariant (old self).is_extended_by(index, @steps, old reached, reached, end)
+    invariant _rest.has(@steps[0].name) or lineage.has_meanings(index, reached, @steps[0].name, end)
+
+    take_up(index, name, direction.end_of(revision), direction, edit reached, edit @steps)
+  }
+}
+
+// Follows each tie whose name is listed again, with a step only if it leads somewhere new. The
+// others go on waiting, with those that this edition is the first to leave out.
+fn Trace.follow_ties(
+  edit self,
+  index: Index,
+  revision: Revision,
+  direction: Direction,
+  edit reached: Set<NameId>,
+) fails Damaged {
+  spec end = direction.end_of(revision)
+  proved require lineage.are_accepted(index, reached, end) and @waiting.is_true(index)
+  claim identical(self, Trace { ..old self, steps: @steps, waiting: @waiting })
+  claim if succeeds {
+    (old self).is_extended_by(index, @steps, old reached, reached, end)
+  }
+
+  claim if succeeds { @waiting.is_true(index) }
+
+  edition = direction.end_of(revision)
   var waiting = newly_left_out(index, @names, reached, revision, direction)
   for _, tie in @waiting.ties {
-    invariant (old self).is_followed_by(index, @steps, reached, revision, direction)
-    invariant every was in @names { has_neighbors(index, reached, was, revision, direction) }
-    invariant lineage.has_meanings(index, reached, @steps[0].name, edition)
+    invariant (old self).is_extended_by(index, @steps, old reached, reached, end)
 
     if not index.lists(tie.name, edition) {
       waiting.add(tie)
@@ -319,16 +401,10 @@ pub fn Trace.cross(
     }
   }
 
-  if doubt_about(@names.size, reached.size, edition, direction) is some(doubt) {
-    @doubts.push(doubt)
-  }
-
-  @trail.add_all(reached)
-  @names = reached
   @waiting = waiting
 }
 
-// Returns the names that tie these species to others, and that the edition reached doesn't list.
+// Returns these species' ties by the names that the edition reached leaves out.
 fn newly_left_out(
   index: Index,
   names: Set<NameId>,
