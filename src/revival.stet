@@ -50,6 +50,9 @@ pub fn Revivals.ties_due(
   // A species is only traced once, however many names it had.
   var ties = List<Tie>(), carries_on = Map<Holder, Bool>()
   for each in @coming {
+    invariant dormancy.is_true(index)
+    invariant every tie in ties { tie.is_true(index) and (old self).has_met(species, tie) }
+
     if each.accepted != revision.later { continue }
     holder = Holder { species: each.tie.species, edition: each.tie.last_listed }
     counts =

@@ -20,6 +20,8 @@ pub type TieKind =
 pub data Tie { kind: TieKind, name: NameId, species: NameId, last_listed: Edition }
 
 pub spec fn Tie.is_true(self, index: Index) -> Bool {
+  opaque
+
   match @kind {
     :direct => lineage.belongs_to(index, @name, @species, @last_listed)
       or lineage.names_taken(index, @species, @last_listed) returns names and names.has(@name)

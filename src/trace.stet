@@ -2,7 +2,7 @@
 must not panic
 
 import ./column { Damaged }
-import ./crossing { Change, Direction, Step, NeighborCounts, gives_way, has_neighbors }
+import ./crossing { Change, Direction, NeighborCounts, Step, gives_way, has_neighbors }
 import ./dormancy { Dormancy, Holder }
 import ./index { Index }
 import ./lineage { Revision }
@@ -51,6 +51,8 @@ pub type Trace {
 spec fn lead_to(steps: [Step], name: NameId) -> Bool {
   any step in steps { step.names.has(name) }
 }
+
+pub spec fn Trace.has_met(self, species: NameId) -> Bool { lead_to(@steps, species) }
 
 spec fn are_joined(steps: [Step]) -> Bool {
   every at, step in steps {
@@ -190,8 +192,6 @@ fn doubt_about(before: Size, now: Size, edition: Edition, direction: Direction) 
   if now == 0 and before > 0 { return :no_name(edition) }
   none
 }
-
-pub spec fn Trace.has_met(self, species: NameId) -> Bool { lead_to(@steps, species) }
 
 // What's true of the steps after a crossing, and of the names that it has reached.
 spec fn Trace.is_followed_by(
