@@ -3,7 +3,11 @@
 const examples = embed "../examples/"
 
 // The editions in examples/.
-pub fn foxes() -> List<Text> { examples.map(((_, text)) => text.utf8_lossy()) }
+pub fn foxes() -> List<Text> {
+  examples
+    .filter(((name, _)) => not name.starts_with("drawer/"))
+    .map(((_, text)) => text.utf8_lossy())
+}
 
 // Those editions, with a second genus that has the same initial.
 pub fn foxes_and_wasps() -> List<Text> {

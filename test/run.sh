@@ -13,6 +13,9 @@ done
 expect_exit 3 "$PROGRAM" trace foxes.idx 'Canella rufa' 1912
 expect_text out 'CURATOR: the species is split in the 1965 edition'
 
+expect_exit 3 "$PROGRAM" drawer foxes.idx "$examples/drawer/labels.tsv"
+expect_text err 'same 1, changed 1, curator 1, unknown 1, bad 0'
+
 expect_exit 1 "$PROGRAM" info missing
 expect_text err 'no such file or folder'
 
