@@ -32,15 +32,15 @@ pack_history() {
   "$PROGRAM" pack ./*.tsv -o index
 }
 
-# Takes the label's name and year, and the edition to find it in. The drawer has to give the label
-# the names and the exit code that `trace` does.
+# Takes the label's name and year, the edition to find it in, and the seconds allowed if not 10. The
+# drawer has to give the label the names and the exit code that `trace` does.
 check_label() {
   case_name="$1 of $2 in $3, with $history"
   trace_code=0
   "$PROGRAM" trace index "$1" "$2" --to "$3" > traced || trace_code=$?
   sed -n '/^In the/,$s/^  \(s.*\)/\1/p' traced | LC_ALL=C sort > names
   printf 'name\tyear\n%s\t%s\n' "$1" "$2" > labels
-  expect_exit "$trace_code" timeout 10 "$PROGRAM" drawer index labels --to "$3"
+  expect_exit "$trace_code" timeout "${4:-10}" "$PROGRAM" drawer index labels --to "$3"
   [ "$(tail -n 1 out | cut -f 2,3)" = "$(paste -s -d ';' names | sed 's/;/; /g')	$1 X" ]
 }
 
@@ -54,11 +54,16 @@ for second in apart lumped thinned; do
   done
 done
 
-for states in shared growing splitting 'shared apart'; do
-  pack_history 300 $(yes "$states" | tr ' ' '\n' | head -n 100)
+for state in shared growing splitting; do
+  pack_history 300 $(yes "$state" | head -n 100)
   check_label vetus 1951 2000
   check_label vetus 1951 1901
 done
+
+# One forward trace takes about 6 s here, and longer in the build that's made without --thorough.
+pack_history 300 $(yes 'shared apart' | head -n 50)
+check_label vetus 1951 2000 30
+check_label vetus 1951 1901
 rm ./*.tsv
 
 # Packs the editions, and checks the drawer's exit code and that its rows are those in `expected`.
