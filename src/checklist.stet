@@ -105,6 +105,8 @@ pub fn next_line(text: [u8], from: Size) -> Line? fails Mistake {
 
   var start = from
   while start < text.size {
+    invariant start == from or start > text.size or text[start - 1] == '\n'
+
     stop = start + text[start..].find_or_end('\n')
     end = if stop > start and text[stop - 1] == '\r' { stop - 1 } else { stop }
     line = text[start..end]
