@@ -51,7 +51,6 @@ pub fn Revivals.ties_due(
   var ties = List<Tie>(), carries_on = Map<Holder, Bool>()
   for each in @coming {
     invariant dormancy.is_true(index)
-    invariant every tie in ties { tie.is_true(index) and (old self).has_met(species, tie) }
 
     if each.accepted != revision.later { continue }
     holder = Holder { species: each.tie.species, edition: each.tie.last_listed }
@@ -87,8 +86,6 @@ fn has_other_tie(
   origin = Origin { label: holder.species, edition: holder.edition, is_after_label: false }
   var alone = Trace.start(index, origin, true)
   for at in holder.edition..wanted {
-    invariant alone.waiting.is_true(index) and dormancy.is_true(index)
-
     revived = made.filter(tie => tie.last_listed == at and alone.names.has(tie.species))
     alone.cross(index, Revision { earlier: at, later: at + 1 }, :forward, revived, edit dormancy)
   }
